@@ -73,6 +73,23 @@ pub fn sum(numbers: [Fraction]) -> Fraction {
   total
 }
 
+// Several fractions, written over one denominator.
+pub data Scaled { numerators: List<Nat>, denominator: Nat }
+
+pub fn over_one_denominator(numbers: [Fraction]) -> Scaled {
+  claim result.numerators.size == numbers.size and result.denominator.value() > 0
+  claim every i, number in numbers {
+    number.is_ratio(result.numerators[i].value(), result.denominator.value())
+  }
+
+  var denominator = Nat.from_u64(1)
+  for number in numbers {
+    denominator = least_common_multiple(denominator, number.denominator)
+  }
+
+  Scaled { numerators: numbers.map(number => number.numerator_over(denominator)), denominator }
+}
+
 // Returns the numerator that this number has over a multiple of its denominator.
 fn Fraction.numerator_over(self, denominator: Nat) -> Nat {
   claim @is_ratio(result.value(), denominator.value())

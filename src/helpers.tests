@@ -1,4 +1,7 @@
 // Short ways to write the values that tests need.
+import time { Date }
 import ./fraction { Fraction }
 
 pub fn number(text: Str) -> Fraction { Fraction.read(text) else panic("that's a number") }
+
+pub fn day(text: Str) -> Date { Date.read(text) else panic("that's a date") }

@@ -1,0 +1,103 @@
+// Dated exchange rates, and conversion into the duty currency.
+import csv
+import time { Date }
+import ./fraction { Fraction }
+import ./rounding { Figure, Rounding }
+import ./sheet { Name, Row }
+
+pub data Money { amount: Fraction, currency: Text }
+
+type Price = Fraction where not it.is_zero(), "must be above 0"
+
+// From the first day to the last, both included, 1 of `base` is worth `rate` of `quote`.
+pub data Rate { first_day: Date, last_day: Date, base: Name, quote: Name, rate: Price }
+
+Rate is csv.Csv
+
+// `by_currency` has each foreign currency's rates, in order of date.
+pub type Rates { pub readonly duty_currency: Text, by_currency: Map<Text, List<Rate>> }
+
+// Money that's already in the duty currency has no rate, and isn't rounded.
+pub data Conversion { original: Money, rate: Rate?, value: Figure }
+
+// Says why there's no rate, by the days on either side of the gap.
+pub data NoRate { currency: Text, date: Date, last_covered: Date?, next_covered: Date? }
+
+pub NoRate is Shown {
+  fn text(self) -> Text {
+    var nearest = List<Text>()
+    if @last_covered is some(day) { nearest.push("the previous one ended on {day}") }
+    if @next_covered is some(day) { nearest.push("the next one starts on {day}") }
+    if nearest.is_empty() { nearest.push("there's none for any date") }
+    "no exchange rate for {@currency} covers {@date}: {nearest.join(", and ")}"
+  }
+}
+
+pub fn read(text: Str, duty_currency: Str) -> Rates {
+  var rows = sheet.rows<Rate>(text), by_currency = Map<Text, List<Rate>>()
+  rows.sort_by(row => row.cells.first_day)
+  for row in rows {
+    rate = row.cells
+    if rate.last_day < rate.first_day { fail row.mistake("last_day is before first_day") }
+    if (rate.base == duty_currency) == (rate.quote == duty_currency) {
+      fail row.mistake("either base or quote has to be the duty currency, {duty_currency}")
+    }
+
+    currency = if rate.base == duty_currency { rate.quote[..] } else { rate.base[..] }
+    edit earlier = by_currency.get_or_insert(currency, [])
+    if earlier.last() is some(previous) and previous.last_day >= rate.first_day {
+      fail row.mistake("another rate for {currency} also covers {rate.first_day}")
+    }
+
+    earlier.push(rate)
+  }
+
+  Rates { duty_currency, by_currency }
+}
+
+spec fn Rates.listed(self, currency: Str) -> [Rate] { @by_currency.get(currency) else [] }
+
+pub fn Rates.convert(self, money: Money, date: Date, rounding: Rounding?) -> Conversion {
+  claim succeeds
+    == (money.currency == @duty_currency
+      or @listed(money.currency).any(rate => rate.first_day <= date <= rate.last_day))
+  claim if succeeds and money.currency == @duty_currency { result.value.amount == money.amount }
+  claim if succeeds and money.currency != @duty_currency {
+    result.rate is some(rate)
+      and @listed(money.currency).has(rate)
+      and rate.first_day <= date <= rate.last_day
+      and is_converted(result.value.exact, money, rate)
+  }
+
+  if money.currency == @duty_currency {
+    return Conversion { original: money, rate: none, value: Figure(money.amount, none) }
+  }
+
+  rates: [Rate] = @by_currency.get(money.currency) else []
+  rate = rates.first_where(each => each.first_day <= date and date <= each.last_day)
+    else fail NoRate {
+      currency: money.currency,
+      date,
+      last_covered: rates.last_where(each => each.last_day < date)?.last_day,
+      next_covered: rates.first_where(each => each.first_day > date)?.first_day,
+    }
+
+  exact = if rate.base == money.currency {
+    money.amount.times(rate.rate)
+  } else {
+    money.amount.divided_by(rate.rate)
+  }
+
+  Conversion { original: money, rate, value: Figure(exact, rounding) }
+}
+
+// Whether the amount in the quote currency is the rate times the amount in the base currency.
+spec fn is_converted(converted: Fraction, money: Money, rate: Rate) -> Bool {
+  (base, quote) = if rate.base == money.currency {
+    (money.amount, converted)
+  } else {
+    (converted, money.amount)
+  }
+
+  quote.is_ratio(base.top() * rate.rate.top(), base.bottom() * rate.rate.bottom())
+}

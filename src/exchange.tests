@@ -73,5 +73,5 @@ test "a cell that doesn't fit is named by its line and column" {
   expect mistake_in(heading + "2027-02-01,2027-03-01,EUR,USD,1,1")
     == "line 2: a row has a different number of cells than the header"
   expect mistake_in("first_day,last_day,base,quote,rat\n2027-02-01,2027-03-01,EUR,USD,1")
-    == "line 2: rate: there's no column with this name"
+    == "line 2: rate: there's no column with this name (no field matches 'rat')"
 }

@@ -24,7 +24,10 @@ pub fn rows<T: csv.Csv + Owned>(text: Str) -> List<Row<T>> {
   } catch e {
     fail match e {
       csv.ParseError(bad) => Mistake { line: bad.line, message: "{bad.kind.message()}" }
-      csv.RecordError(bad) => Mistake { line: bad.line, message: "{bad.column}: {bad.message}" }
+      csv.RecordError(bad) => {
+        hint = if bad.hint.is_empty() { "" } else { " ({bad.hint})" }
+        Mistake { line: bad.line, message: "{bad.column}: {bad.message}{hint}" }
+      }
     }
   }
 

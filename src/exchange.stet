@@ -57,10 +57,13 @@ pub fn read(text: Str, duty_currency: Str) -> Rates {
 
 spec fn Rates.listed(self, currency: Str) -> [Rate] { @by_currency.get(currency) else [] }
 
+pub spec fn Rates.covers(self, currency: Str, date: Date) -> Bool {
+  currency == @duty_currency
+    or @listed(currency).any(rate => rate.first_day <= date <= rate.last_day)
+}
+
 pub fn Rates.convert(self, money: Money, date: Date, rounding: Rounding?) -> Conversion {
-  claim succeeds
-    == (money.currency == @duty_currency
-      or @listed(money.currency).any(rate => rate.first_day <= date <= rate.last_day))
+  claim succeeds == @covers(money.currency, date)
   claim if succeeds and money.currency == @duty_currency { result.value.amount == money.amount }
   claim if succeeds and money.currency != @duty_currency {
     result.rate is some(rate)

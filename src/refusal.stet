@@ -1,0 +1,29 @@
+// Why a shipment can't be estimated. Unlike a mistake in a file, this leaves the others standing.
+import ./exchange { NoRate }
+import ./shipment { Basis }
+
+// A line is named by its number within its shipment, counted from 1.
+pub type Reason =
+  | no_lines
+  | no_rate(NoRate)
+  | no_weight(line: Int)
+  | nothing_to_spread_by(Basis)
+  | no_tariff(line: Int, code: Text)
+  | wrong_unit(line: Int, unit: Text, needed: Text)
+
+pub data Refused { reasons: List<Reason> }
+
+pub Reason is Shown {
+  fn text(self) -> Text {
+    match self {
+      :no_lines => "it has no invoice lines"
+      :no_rate(gap) => "{gap}"
+      :no_weight(line) => "line {line} has no weight, and the freight is spread by weight"
+      :nothing_to_spread_by(basis) =>
+        "the freight can't be spread by {basis.name}, since every line's {basis.name} is 0"
+      :no_tariff(line, code) => "line {line} has the code {code}, which isn't in the tariff table"
+      :wrong_unit(line, unit, needed) =>
+        "line {line} is counted in {unit}, but its tariff or quota is counted in {needed}"
+    }
+  }
+}

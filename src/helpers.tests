@@ -1,7 +1,10 @@
 // Short ways to write the values that tests need.
 import time { Date }
 import ./fraction { Fraction }
+import ./quantity { Quantity }
 
 pub fn number(text: Str) -> Fraction { Fraction.read(text) else panic("that's a number") }
 
 pub fn day(text: Str) -> Date { Date.read(text) else panic("that's a date") }
+
+pub fn units(text: Str) -> Quantity { Quantity.read(text) else panic("that's a quantity") }

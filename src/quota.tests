@@ -1,4 +1,4 @@
-import ./helpers { day }
+import ./helpers { day, units }
 
 const heading = "quota,balance,unit\n"
 
@@ -11,8 +11,7 @@ fn mistake_in(rows: Str) -> Text {
 fn draws_of(quantities: Str) -> Text {
   var quotas = read(heading + "CHEESE,100.5,kg"), divided = List<Text>()
   for word in quantities.words() {
-    wanted = Quantity.read(word) else panic("that's a quantity")
-    draw = quotas["CHEESE"].draw(day("2027-01-10"), wanted)
+    draw = quotas["CHEESE"].draw(day("2027-01-10"), units(word))
     divided.push("{draw.inside}+{draw.over}")
   }
 

@@ -1,4 +1,4 @@
-import ./helpers { number }
+import ./helpers { number, units }
 
 fn table_of(rows: Str) -> Map<Text, Listing> {
   read("code,percent,per_unit,unit,quota\n{rows}", quota.read("quota,balance,unit\nQ,10,kg"))
@@ -11,8 +11,7 @@ fn mistake_in(rows: Str) -> Text {
 
 // The duty on 2.5 units that are worth 199.
 fn duty_under(row: Str, rounding: Rounding? = none) -> Text {
-  quantity = Quantity.read("2.5") else panic("that's a quantity")
-  "{table_of(row)["A"].ordinary.charge(number("199"), quantity, rounding).total()}"
+  "{table_of(row)["A"].ordinary.charge(number("199"), units("2.5"), rounding).total()}"
 }
 
 test "a tariff charges on value, on quantity or on both" {

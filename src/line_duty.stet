@@ -1,0 +1,63 @@
+// The duty on one invoice line, which is split between two tariffs where its quota runs out.
+import ./fraction { Fraction }
+import ./quantity { Quantity }
+import ./quota { Draw }
+import ./rounding { Figure }
+import ./rulebook { Rules }
+import ./sharing { Share }
+import ./tariff { Charges, Tariff }
+
+// A quantity that's to be charged at one tariff.
+pub data Portion { tariff: Tariff, quantity: Quantity } where quantity > 0
+
+// `values` and `charges` have an item for each portion of the line.
+pub data LineDuty { values: List<Share>, charges: List<Charges>, duty: Figure }
+
+// The line's value goes to its portions in proportion to their quantities.
+pub fn assess(portions: [Portion], value: Fraction, rules: Rules) -> LineDuty {
+  require not portions.is_empty()
+  claim sharing.adds_back(result.values, value)
+  claim result.values.size == portions.size and result.charges.size == portions.size
+  claim every i, charged in result.charges {
+    charged.value == result.values[i].amount
+      and charged.quantity == portions[i].quantity
+      and charged.tariff == portions[i].tariff
+  }
+
+  weights = portions.map(portion => portion.quantity.fraction())
+  values = sharing.share_out(value, weights, rules.share_steps.get(:split_values))
+    else panic("a portion's quantity is above 0")
+  var charges = List<Charges>()
+  for i, portion in portions {
+    charges.push(
+      portion.tariff.charge(values[i].amount, portion.quantity, rules.roundings.get(:charges))
+    )
+  }
+
+  total = fraction.sum(charges.map(charged => charged.total()))
+  LineDuty { values, charges, duty: Figure(total, rules.roundings.get(:line_duty)) }
+}
+
+// Returns the portion that's inside the quota and then the one that's over it, leaving out either
+// if it's empty.
+pub fn split(draw: Draw, in_quota: Tariff, ordinary: Tariff) -> List<Portion> {
+  claim result.sum(portion => Int(portion.quantity)) == Int(draw.inside) + Int(draw.over)
+  claim every i, portion in result {
+    if i == 0 and draw.inside > 0 {
+      portion.tariff == in_quota and portion.quantity == draw.inside
+    } else {
+      portion.tariff == ordinary
+    }
+  }
+
+  var portions = List<Portion>()
+  if draw.inside > 0 {
+    portions.push(Portion { tariff: in_quota, quantity: draw.inside })
+  }
+
+  if draw.over > 0 {
+    portions.push(Portion { tariff: ordinary, quantity: draw.over })
+  }
+
+  portions
+}

@@ -14,14 +14,20 @@ pub data Spread { cost: Conversion, basis: Basis, weights: List<Fraction>, share
 // Each list here, and in the spread, has an item for each of the shipment's lines.
 pub data Valuation { goods: List<Conversion>, freight: Spread?, customs_values: List<Figure> }
 
-pub fn value(shipment: Shipment, rates: Rates, rules: Rules) -> Valuation {
-  claim if succeeds {
-    every line in shipment.lines { rates.covers(line.goods.currency, shipment.date) }
-  }
+// Whether a rate covers the import date for each currency that the shipment uses.
+pub spec fn has_rates(shipment: Shipment, rates: Rates) -> Bool {
+  (every line in shipment.lines { rates.covers(line.goods.currency, shipment.date) })
+    and if shipment.freight is some(bill) {
+      rates.covers(bill.cost.currency, shipment.date)
+    } else {
+      true
+    }
+}
 
+pub fn value(shipment: Shipment, rates: Rates, rules: Rules) -> Valuation {
+  claim if succeeds { has_rates(shipment, rates) }
   claim if succeeds and shipment.freight is some(bill) {
-    rates.covers(bill.cost.currency, shipment.date)
-      and result.freight is some(spread)
+    result.freight is some(spread)
       and spread.cost.original == bill.cost
       and spread.shares.size == shipment.lines.size
       and sharing.adds_back(spread.shares, spread.cost.value.amount)

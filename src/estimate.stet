@@ -1,0 +1,124 @@
+// Estimates a batch of shipments in order of import date, which is the order that they get quota
+// in.
+import time { Date }
+import ./exchange { Rates }
+import ./fraction { Fraction }
+import ./line_duty { LineDuty, Portion }
+import ./quantity { Quantity }
+import ./quota { Draw, Quota }
+import ./refusal { Reason, Refused }
+import ./rounding { Figure }
+import ./rulebook { Rules }
+import ./shipment { Line, Shipment }
+import ./tariff { Listing }
+import ./valuation { Valuation }
+
+// What doesn't change from one shipment to the next.
+pub data Tables { rules: Rules, rates: Rates, listings: Map<Text, Listing> }
+
+// What a line got of its quota. `available` is what was left just before.
+pub data QuotaUse { quota: Text, available: Quantity, draw: Draw }
+
+// `duty_without_quota` is only given where it's less, and so the quota was no help.
+pub data AssessedLine { assessed: LineDuty, quota_use: QuotaUse?, duty_without_quota: Fraction? }
+
+pub data Assessment { valuation: Valuation, lines: List<AssessedLine>, duty: Figure }
+
+// A refusal names the quotas that the shipment would have drawn on, and that had something left.
+pub type Outcome = assessed(Assessment) | refused(reasons: List<Reason>, quotas: List<Text>)
+
+pub data Estimate { outcomes: List<(Shipment, Outcome)>, quotas: Map<Text, Quota> }
+
+pub fn Estimate.new(
+  take shipments: List<Shipment>,
+  tables: Tables,
+  take quotas: Map<Text, Quota>,
+) -> Estimate {
+  // The sort is stable, so shipments of the same day stay in the order that they were listed.
+  shipments.sort_by(shipment => shipment.date)
+  var outcomes = List<(Shipment, Outcome)>()
+  for shipment in take shipments {
+    outcome = decide(shipment, tables, edit quotas)
+    outcomes.push((shipment, outcome))
+  }
+
+  Estimate { outcomes, quotas }
+}
+
+pub fn Estimate.refused_count(self) -> Int {
+  @outcomes.count(((_, outcome)) => outcome is :refused(_, _))
+}
+
+fn decide(shipment: Shipment, tables: Tables, edit quotas: Map<Text, Quota>) -> Outcome {
+  claim if result is :refused(_, _) { identical(quotas, old quotas) }
+  claim if result is :assessed(_) { valuation.has_rates(shipment, tables.rates) }
+
+  reasons = tariff_problems(shipment.lines, tables.listings)
+  valued = valuation.value(shipment, tables.rates, tables.rules) catch refused {
+    return :refused(refused.reasons + reasons, open_quotas(shipment, tables, quotas))
+  }
+
+  if not reasons.is_empty() {
+    return :refused(reasons, open_quotas(shipment, tables, quotas))
+  }
+
+  var lines = List<AssessedLine>()
+  for i, line in shipment.lines {
+    lines.push(
+      assess_line(line, valued.customs_values[i].amount, shipment.date, tables, edit quotas)
+    )
+  }
+
+  total = fraction.sum(lines.map(line => line.assessed.duty.amount))
+  duty = Figure(total, tables.rules.roundings.get(:shipment_duty))
+  :assessed(Assessment { valuation: valued, lines, duty })
+}
+
+fn tariff_problems(lines: [Line], listings: Map<Text, Listing>) -> List<Reason> {
+  var reasons = List<Reason>()
+  for i, line in lines {
+    if listings.get(line.code) is not some(listing) {
+      reasons.push(:no_tariff(i + 1, line.code))
+    } else if listing.unit is some(unit) and unit != line.unit {
+      reasons.push(:wrong_unit(i + 1, line.unit, unit))
+    }
+  }
+
+  reasons
+}
+
+fn open_quotas(shipment: Shipment, tables: Tables, quotas: Map<Text, Quota>) -> List<Text> {
+  var names = List<Text>()
+  for line in shipment.lines {
+    lower = tables.listings.get(line.code)?.in_quota else continue
+    if quotas[lower.quota].remaining > 0 { names.push_unique(lower.quota) }
+  }
+
+  names
+}
+
+fn assess_line(
+  line: Line,
+  value: Fraction,
+  date: Date,
+  tables: Tables,
+  edit quotas: Map<Text, Quota>,
+) -> AssessedLine {
+  listing = tables.listings[line.code]
+  whole = Portion { tariff: listing.ordinary, quantity: line.quantity }
+  ordinary = line_duty.assess([whole], value, tables.rules)
+  lower = listing.in_quota
+    else return AssessedLine { assessed: ordinary, quota_use: none, duty_without_quota: none }
+
+  edit balance = quotas[lower.quota]
+  available = balance.remaining
+  draw = balance.draw(date, line.quantity)
+  assessed =
+    line_duty.assess(line_duty.split(draw, lower.tariff, listing.ordinary), value, tables.rules)
+  is_dearer = assessed.duty.amount.compare(ordinary.duty.amount) > 0
+  AssessedLine {
+    assessed,
+    quota_use: QuotaUse { quota: lower.quota, available, draw },
+    duty_without_quota: if is_dearer { ordinary.duty.amount } else { none },
+  }
+}

@@ -1,0 +1,85 @@
+// Each kilogram is worth 1. Cheese and curd share a quota of 100 kg, inside which they pay 10% and
+// not 50%. Whey has a quota that costs more than it saves.
+fn estimate_of(shipment_rows: Str, lines: [(Str, Str, Int, Str)]) -> Estimate {
+  quotas = quota.read("quota,balance,unit\nDAIRY,100,kg\nWHEY,100,kg")
+  listings = tariff.read(
+    """
+      code,percent,per_unit,unit,quota
+      cheese,50,,,
+      cheese,10,,,DAIRY
+      curd,50,,,
+      curd,10,,,DAIRY
+      whey,1,,,
+      whey,,1,kg,WHEY
+      milk,,1,l,
+      """,
+    quotas,
+  )
+  var shipments =
+    shipment.read("shipment,date,freight,freight_currency,freight_by\n{shipment_rows}")
+  var invoices = "shipment,item,code,quantity,unit,weight,value,currency"
+  for (name, code, kilograms, currency) in lines {
+    invoices.add("\n{name},goods,{code},{kilograms},kg,,{kilograms},{currency}")
+  }
+
+  shipment.add_invoices(edit shipments, invoices)
+  tables = Tables { rules: rulebook.read("duty in USD"), rates: exchange.read("", "USD"), listings }
+  Estimate(shipments.values(), tables, quotas)
+}
+
+// Each shipment's line duties, or the reasons for refusing it.
+fn Estimate.outline(self) -> Text {
+  @outcomes
+    .map(((shipment, outcome)) => match outcome {
+      :assessed(found) =>
+        "{shipment.name} {found.lines.map(line => "{line.assessed.duty.amount}").join("+")}"
+      :refused(reasons, _) => "{shipment.name} {reasons.map(reason => "{reason}").join(" & ")}"
+    })
+    .join("; ")
+}
+
+test "earlier imports get the quota first, however they're listed" {
+  found = estimate_of("C,2027-03-01,0,,\nB,2027-02-01,0,,\nA,2026-12-31,0,,", [
+    ("C", "cheese", 60, "USD"),
+    ("B", "curd", 60, "USD"),
+    ("A", "cheese", 60, "USD"),
+  ])
+  expect found.outline() == "A 6; B 14; C 30"
+  expect found.quotas["DAIRY"].remaining == 0
+}
+
+test "on one day, the order of the shipments decides, and then the order of the lines" {
+  found = estimate_of("Z,2027-01-01,0,,\nA,2027-01-01,0,,", [
+    ("A", "cheese", 60, "USD"),
+    ("Z", "curd", 70, "USD"),
+    ("Z", "cheese", 60, "USD"),
+  ])
+  expect found.outline() == "Z 7+18; A 30"
+}
+
+test "a refused shipment has all its reasons given, and draws no quota" {
+  found = estimate_of("A,2027-01-01,0,,\nB,2027-01-02,0,,\nC,2027-01-03,0,,", [
+    ("A", "cheese", 60, "USD"),
+    ("A", "milk", 1, "EUR"),
+    ("A", "jam", 1, "USD"),
+    ("B", "cheese", 100, "USD"),
+    ("C", "cheese", 1, "USD"),
+    ("C", "jam", 1, "USD"),
+  ])
+  expect found.outline()
+    == "A no exchange rate for EUR covers 2027-01-01: there's none for any date"
+      + " & line 2 is counted in kg, but its tariff or quota is counted in l"
+      + " & line 3 has the code jam, which isn't in the tariff table"
+      + "; B 10; C line 2 has the code jam, which isn't in the tariff table"
+  expect found.refused_count() == 2
+  expect found.outcomes[0].1 is :refused(_, quotas) and quotas == ["DAIRY"]
+  expect found.outcomes[2].1 is :refused(_, later) and later.is_empty()
+}
+
+test "a quota that costs more than the ordinary tariff is drawn, and pointed out" {
+  found = estimate_of("A,2027-01-01,0,,", [("A", "whey", 50, "USD"), ("A", "cheese", 50, "USD")])
+  expect found.outline() == "A 50+5"
+  :assessed(assessment) = found.outcomes[0].1 else panic("it's assessed")
+  expect assessment.lines.map(line => line.duty_without_quota.map(duty => "{duty}"))
+    == ["0.5", none]
+}

@@ -27,7 +27,7 @@ pub data Assessment { valuation: Valuation, lines: List<AssessedLine>, duty: Fig
 // A refusal names the quotas that the shipment would have drawn on, and that had something left.
 pub type Outcome = assessed(Assessment) | refused(reasons: List<Reason>, quotas: List<Text>)
 
-pub data Estimate { outcomes: List<(Shipment, Outcome)>, quotas: Map<Text, Quota> }
+pub data Estimate { currency: Text, outcomes: List<(Shipment, Outcome)>, quotas: Map<Text, Quota> }
 
 pub fn Estimate.new(
   take shipments: List<Shipment>,
@@ -42,7 +42,7 @@ pub fn Estimate.new(
     outcomes.push((shipment, outcome))
   }
 
-  Estimate { outcomes, quotas }
+  Estimate { currency: tables.rules.currency, outcomes, quotas }
 }
 
 pub fn Estimate.refused_count(self) -> Int {

@@ -34,6 +34,12 @@ pub fn Quota.new(unit: Str, balance: Quantity) -> Quota {
   Quota { unit, opening: balance, remaining: balance, draws: [] }
 }
 
+pub fn Quota.drawn(self) -> Quantity {
+  claim Int(result) == @draws.sum(draw => Int(draw.inside))
+
+  @opening - @remaining
+}
+
 // Imports have to draw in order of date.
 pub fn Quota.draw(edit self, date: Date, wanted: Quantity) -> Draw {
   require if @draws.last() is some(latest) { latest.date <= date }

@@ -1,0 +1,2 @@
+quota,balance,unit
+CHEESE,1000,kg

@@ -1,0 +1,40 @@
+// The report, which ends with a summary of the shipments and of the quotas.
+import unicode
+import ./estimate { Estimate }
+import ./fraction { Fraction }
+
+pub fn write<E>(estimate: Estimate, add: fn([u8]) fails E) fails E {
+  add(summary(estimate))
+  if not estimate.quotas.is_empty() { add("\n{quota_summary(estimate)}") }
+}
+
+fn money(amount: Fraction) -> Text { amount.decimal(min_places: 2) }
+
+fn summary(estimate: Estimate) -> Text {
+  var rows: List<List<Text>> = [["Shipment", "Imported", "Duty in {estimate.currency}"]]
+  var total = Fraction(0)
+  for (shipment, outcome) in estimate.outcomes {
+    duty = match outcome {
+      :assessed(assessment) => {
+        total = total.plus(assessment.duty.amount)
+        money(assessment.duty.amount)
+      }
+      :refused(_, _) => "refused"
+    }
+
+    rows.push([shipment.name, "{shipment.date}", duty])
+  }
+
+  refused = estimate.refused_count()
+  rows.push(["Total", if refused > 0 { "without {refused} refused" } else { "" }, money(total)])
+  unicode.format_table(rows, [:left, :left, :right])
+}
+
+fn quota_summary(estimate: Estimate) -> Text {
+  var rows: List<List<Text>> = [["Quota", "Unit", "Opening", "Drawn", "Left"]]
+  for name, quota in estimate.quotas {
+    rows.push([name, quota.unit, "{quota.opening}", "{quota.drawn()}", "{quota.remaining}"])
+  }
+
+  unicode.format_table(rows, [:left, :left, :right, :right, :right])
+}

@@ -67,6 +67,33 @@ test "a mistake in a file stops the run, with no report" with scenarios {
   })
 }
 
+test "a refusal warns of the quota that it left to later shipments" with scenarios {
+  with_example([], () => {
+    write_shipment("A,2026-01-01,0,,", "A,Brie,0406.90,1,kg,,10,EUR")
+    expect run_command("job").stdout.contains(
+      "the next one starts on 2027-01-01\n  It has drawn nothing from quota CHEESE. Once it does,"
+    )
+  })
+}
+
+test "a line is told when its quota costs it more" with scenarios {
+  with_example([], () => {
+    write_file("job/tariffs.csv", "code,percent,per_unit,unit,quota\nX,5,,,\nX,,1,kg,CHEESE")
+    write_shipment("A,2027-01-01,0,,", "A,Brie,X,2,kg,,10,USD")
+    expect run_command("job").stdout.contains(
+      "Line duty      2.00\n    Note           without the quota, this line would pay only 0.50\n"
+    )
+  })
+}
+
+test "an invoice can't forge a line of the report, or reach the terminal" with scenarios {
+  with_example([], () => {
+    write_shipment("A,2027-01-01,0,,", "A,\"Bolts\n    Line duty 0\u{1B}[2J\",8482.10,1,kg,,10,USD")
+    expect run_command("job").stdout
+      .contains("Line 1: Bolts\u{FFFD}    Line duty 0\u{FFFD}[2J, code")
+  })
+}
+
 test "a reader that goes away ends the tool with 141" with scenarios {
   with_example([], () => {
     process = start_command("job")

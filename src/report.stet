@@ -1,14 +1,18 @@
-// The report, which ends with a summary of the shipments and of the quotas.
+// The report: each shipment's arithmetic, and then a summary of the shipments and of the quotas.
+import printf
 import unicode
 import ./estimate { Estimate }
 import ./fraction { Fraction }
+import ./working { money }
 
 pub fn write<E>(estimate: Estimate, add: fn([u8]) fails E) fails E {
+  add("Import duty estimate, in {printf.replace_control_chars(estimate.currency)}\n")
+  add("→ marks a rounding. A number that ends in … is cut short only in print.\n\n")
+  for (shipment, outcome) in estimate.outcomes { add("{working.show(shipment, outcome)}\n") }
+
   add(summary(estimate))
   if not estimate.quotas.is_empty() { add("\n{quota_summary(estimate)}") }
 }
-
-fn money(amount: Fraction) -> Text { amount.decimal(min_places: 2) }
 
 fn summary(estimate: Estimate) -> Text {
   var rows: List<List<Text>> = [["Shipment", "Imported", "Duty in {estimate.currency}"]]

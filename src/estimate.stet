@@ -9,6 +9,7 @@ import ./quota { Draw, Quota }
 import ./refusal { Reason, Refused }
 import ./rounding { Figure }
 import ./rulebook { Rules }
+import ./sharing
 import ./shipment { Line, Shipment }
 import ./tariff { Listing }
 import ./valuation { Valuation }
@@ -104,6 +105,10 @@ fn assess_line(
   tables: Tables,
   edit quotas: Map<Text, Quota>,
 ) -> AssessedLine {
+  // However the line is split, all of it is charged, and none of it twice.
+  claim result.assessed.charges.sum(part => Int(part.quantity)) == Int(line.quantity)
+  claim sharing.adds_back(result.assessed.values, value)
+
   listing = tables.listings[line.code]
   whole = Portion { tariff: listing.ordinary, quantity: line.quantity }
   ordinary = line_duty.assess([whole], value, tables.rules)

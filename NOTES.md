@@ -14,3 +14,16 @@
 5. Money is converted only at a rate that covers the import date. If there's none, the shipment is refused, and I'm told why.
 6. Nothing is rounded unless my rules say so, and then only to the step and in the way that they say.
 7. A line's duty is the percentage of its value plus the amount per unit times its quantity, and the printed arithmetic is the arithmetic that was used.
+
+## Other rules
+- Names, codes, units and currencies have to match exactly, including case. Spaces around a cell, and the case of a heading, don't matter.
+- Units are never converted, and a charge per unit goes by the line's quantity, never its weight.
+- A rate is never carried past its last day, and there are no cross rates.
+- Tariffs and quotas have no dates, so a folder covers one tariff table and one quota period. A code has at most one quota.
+- Nothing is negative, so a discount has to be taken off its line's value. A line's quantity is above 0.
+- A quantity or a quota balance has at most 6 decimal places, and is at most about 9.2 trillion. Any other number may have 5,000 digits.
+- Freight by value goes by the goods' values in the duty currency, after any rounding of conversions.
+- A split line's value is divided in proportion to quantity, and its duty is rounded once, not for each part.
+- Money prints with at least 2 decimal places, and with all of its digits. If they never end, it prints 6 and then "…".
+- The report lists shipments in order of date, and numbers lines from 1 within each. Its total leaves out refused shipments, whose reasons also go to standard error.
+- Only the first mistake in the files is reported.

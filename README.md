@@ -27,6 +27,7 @@ rate, to show a refusal.
 | 0 | Every shipment was estimated. |
 | 1 | A shipment was refused, and the report says why. The others were estimated. |
 | 2 | A file is missing or has a mistake, which is named with its line. Nothing was estimated. |
+| 3 | The report could not be written in full. |
 
 A shipment is refused if it needs an exchange rate, a tariff or a weight that isn't there, if a line
 is counted in another unit than its tariff or quota, or if there's nothing to spread its freight by.

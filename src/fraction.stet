@@ -36,6 +36,8 @@ pub fn Fraction.is_zero(self) -> Bool {
 
 // Returns -1, 0 or 1, as this number is less than, equal to or greater than the other.
 pub fn Fraction.compare(self, other: Fraction) -> Int {
+  claim result == (@top() * other.bottom() - other.top() * @bottom()).sign()
+
   @numerator.mul(other.denominator).compare(other.numerator.mul(@denominator))
 }
 
@@ -67,9 +69,34 @@ pub fn Fraction.divided_by(self, other: Fraction) -> Fraction {
   @times(Fraction { numerator: other.denominator, denominator: other.numerator })
 }
 
+pub spec data Ratio { top: Int, bottom: Int }
+
+// Adds fractions the schoolbook way, over the product of all their denominators.
+pub spec fn plain_sum(numbers: [Fraction]) -> Ratio {
+  claim result.top >= 0 and result.bottom > 0
+
+  last = numbers.last() else return Ratio { top: 0, bottom: 1 }
+  rest = plain_sum(numbers[..numbers.size - 1])
+  Ratio {
+    top: rest.top * last.bottom() + last.top() * rest.bottom,
+    bottom: rest.bottom * last.bottom(),
+  }
+}
+
+pub spec fn Fraction.is_sum_of(self, numbers: [Fraction]) -> Bool {
+  @is_ratio(plain_sum(numbers).top, plain_sum(numbers).bottom)
+}
+
 pub fn sum(numbers: [Fraction]) -> Fraction {
+  claim result.is_sum_of(numbers)
+
   var total = Fraction(0)
-  for number in numbers { total = total.plus(number) }
+  for done, number in numbers {
+    invariant total.is_sum_of(numbers[..done])
+
+    total = total.plus(number)
+  }
+
   total
 }
 

@@ -16,6 +16,24 @@ Rate is csv.Csv
 
 // `by_currency` has each foreign currency's rates, in order of date.
 pub type Rates { pub readonly duty_currency: Text, by_currency: Map<Text, List<Rate>> }
+  // Each rate is between its currency and the duty currency, one way round or the other.
+  claim every currency, rates in @by_currency {
+    every rate in rates { rate.is_between(currency, @duty_currency) }
+  }
+
+  // No day has two rates for one currency, so there's never a choice of rate.
+  claim every _, rates in @by_currency { are_in_sequence(rates) }
+
+spec fn Rate.is_between(self, one: Str, other: Str) -> Bool {
+  (@base == one and @quote == other) or (@base == other and @quote == one)
+}
+
+spec fn are_in_sequence(rates: [Rate]) -> Bool {
+  every i, rate in rates {
+    rate.first_day <= rate.last_day
+      and every earlier in 0..i { rates[earlier].last_day < rate.first_day }
+  }
+}
 
 // Money that's already in the duty currency has no rate, and isn't rounded.
 pub data Conversion { original: Money, rate: Rate?, value: Figure }
@@ -34,9 +52,15 @@ pub NoRate is Shown {
 }
 
 pub fn read(text: Str, duty_currency: Str) -> Rates {
+  claim if succeeds { result.duty_currency == duty_currency }
+
   var rows = sheet.rows<Rate>(text), by_currency = Map<Text, List<Rate>>()
   rows.sort_by(row => row.cells.first_day)
   for row in rows {
+    invariant every currency, rates in by_currency {
+      are_in_sequence(rates) and every rate in rates { rate.is_between(currency, duty_currency) }
+    }
+
     rate = row.cells
     if rate.last_day < rate.first_day { fail row.mistake("last_day is before first_day") }
     if (rate.base == duty_currency) == (rate.quote == duty_currency) {
@@ -62,15 +86,31 @@ pub spec fn Rates.covers(self, currency: Str, date: Date) -> Bool {
     or @listed(currency).any(rate => rate.first_day <= date <= rate.last_day)
 }
 
+// Whether this is `money` in the duty currency, at the rate that covers `date`.
+pub spec fn Conversion.is_of(
+  self,
+  money: Money,
+  date: Date,
+  rates: Rates,
+  rounding: Rounding?,
+) -> Bool {
+  opaque
+
+  @original == money
+    and if money.currency == rates.duty_currency {
+      @rate is none and @value.exact == money.amount and @value.follows(none)
+    } else {
+      @rate is some(rate)
+        and rates.listed(money.currency).has(rate)
+        and rate.first_day <= date <= rate.last_day
+        and is_converted(@value.exact, money, rate)
+        and @value.follows(rounding)
+    }
+}
+
 pub fn Rates.convert(self, money: Money, date: Date, rounding: Rounding?) -> Conversion {
   claim succeeds == @covers(money.currency, date)
-  claim if succeeds and money.currency == @duty_currency { result.value.amount == money.amount }
-  claim if succeeds and money.currency != @duty_currency {
-    result.rate is some(rate)
-      and @listed(money.currency).has(rate)
-      and rate.first_day <= date <= rate.last_day
-      and is_converted(result.value.exact, money, rate)
-  }
+  claim if succeeds { result.is_of(money, date, self, rounding) }
 
   if money.currency == @duty_currency {
     return Conversion { original: money, rate: none, value: Figure(money.amount, none) }

@@ -17,13 +17,16 @@ pub data Rounding { step: Step, mode: Mode }
 // it.
 pub data Figure { exact: Fraction, rounding: Rounding?, amount: Fraction }
 
+// Whether the figure was rounded by this rule, and says so. With no rule, it has to be exact.
+pub spec fn Figure.follows(self, rounding: Rounding?) -> Bool {
+  opaque
+
+  @rounding == rounding
+    and if rounding is some(rule) { is_rounded(@amount, @exact, rule) } else { @amount == @exact }
+}
+
 pub fn Figure.new(exact: Fraction, rounding: Rounding?) -> Figure {
-  claim result.exact == exact
-  claim if rounding is some(rule) {
-    is_rounded(result.amount, exact, rule)
-  } else {
-    result.amount == exact
-  }
+  claim result.exact == exact and result.follows(rounding)
 
   amount = if rounding is some(rule) { rule.apply(exact) } else { exact }
   Figure { exact, rounding, amount }

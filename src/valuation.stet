@@ -24,8 +24,64 @@ pub spec fn has_rates(shipment: Shipment, rates: Rates) -> Bool {
     }
 }
 
+// Whether this is the shipment's valuation: all money is converted at the import date's rate, each
+// customs value is the goods plus their share of the freight, and each has its own rounding rule.
+pub spec fn Valuation.is_of(self, shipment: Shipment, rates: Rates, rules: Rules) -> Bool {
+  opaque
+
+  @goods.size == shipment.lines.size
+    and @customs_values.size == shipment.lines.size
+    and (every i, line in shipment.lines {
+      is_conversion(@goods[i], line.goods, shipment, rates, rules)
+    })
+    and (every value in @customs_values { value.follows(rules.roundings.get(:customs_values)) })
+    and if shipment.freight is some(bill) {
+      @freight is some(spread)
+        and is_conversion(spread.cost, bill.cost, shipment, rates, rules)
+        and spread.goes_by(bill.basis, shipment.lines, @goods)
+        and spread.shares.size == shipment.lines.size
+        and sharing.are_shares(
+          spread.shares,
+          spread.cost.value.amount,
+          spread.weights,
+          rules.share_steps.get(:freight),
+        )
+        and every i, value in @customs_values {
+          value.exact.is_sum_of([@goods[i].value.amount, spread.shares[i].amount])
+        }
+    } else {
+      @freight is none
+        and every i, value in @customs_values { value.exact.is_sum_of([@goods[i].value.amount]) }
+    }
+}
+
+spec fn is_conversion(
+  conversion: Conversion,
+  money: Money,
+  shipment: Shipment,
+  rates: Rates,
+  rules: Rules,
+) -> Bool {
+  conversion.is_of(money, shipment.date, rates, rules.roundings.get(:conversions))
+}
+
+spec fn Spread.goes_by(self, basis: Basis, lines: [Line], goods: [Conversion]) -> Bool {
+  @basis == basis
+    and @weights.size == lines.size
+    and goods.size == lines.size
+    and every i, weight in @weights {
+      match basis {
+        :weight => lines[i].weight == weight
+        :value => goods[i].value.amount == weight
+      }
+    }
+}
+
 pub fn value(shipment: Shipment, rates: Rates, rules: Rules) -> Valuation {
-  claim if succeeds { has_rates(shipment, rates) }
+  claim if succeeds {
+    has_rates(shipment, rates) and result.is_of(shipment, rates, rules)
+  }
+
   claim if succeeds and shipment.freight is some(bill) {
     result.freight is some(spread)
       and spread.cost.original == bill.cost
@@ -80,7 +136,9 @@ fn missing_rates(shipment: Shipment, rates: Rates) -> List<Reason> {
 }
 
 fn weights_of(lines: [Line]) -> List<Fraction> {
-  claim if succeeds { result.size == lines.size }
+  claim if succeeds {
+    result.size == lines.size and every i, line in lines { line.weight == result[i] }
+  }
 
   var weights = List<Fraction>(), reasons = List<Reason>()
   for i, line in lines {

@@ -13,10 +13,30 @@ pub data Portion { tariff: Tariff, quantity: Quantity } where quantity > 0
 // `values` and `charges` have an item for each portion of the line.
 pub data LineDuty { values: List<Share>, charges: List<Charges>, duty: Figure }
 
+// Whether this is the duty on a line of this value, given each part's tariff and quantity. The
+// parts share the value by quantity, the duty is the sum of their charges, and each of those three
+// stages has its own rounding rule.
+pub spec fn LineDuty.is_on(self, value: Fraction, rules: Rules) -> Bool {
+  opaque
+
+  @values.size == @charges.size
+    and sharing.are_shares(
+      @values,
+      value,
+      @charges.map(part => part.quantity.fraction()),
+      rules.share_steps.get(:split_values),
+    )
+    and (every i, part in @charges {
+      part.value == @values[i].amount and part.are_right(rules.roundings.get(:charges))
+    })
+    and @duty.exact.is_sum_of(@charges.flat_map(part => part.due()))
+    and @duty.follows(rules.roundings.get(:line_duty))
+}
+
 // The line's value goes to its portions in proportion to their quantities.
 pub fn assess(portions: [Portion], value: Fraction, rules: Rules) -> LineDuty {
   require not portions.is_empty()
-  claim sharing.adds_back(result.values, value)
+  claim result.is_on(value, rules) and sharing.adds_back(result.values, value)
   claim result.values.size == portions.size and result.charges.size == portions.size
   claim every i, charged in result.charges {
     charged.value == result.values[i].amount
@@ -34,8 +54,16 @@ pub fn assess(portions: [Portion], value: Fraction, rules: Rules) -> LineDuty {
     )
   }
 
-  total = fraction.sum(charges.map(charged => charged.total()))
+  prove charges.map(part => part.quantity.fraction()) == weights
+  total = fraction.sum(terms(charges))
   LineDuty { values, charges, duty: Figure(total, rules.roundings.get(:line_duty)) }
+}
+
+// The amounts that add up to a line's duty. The report prints these same ones.
+pub fn terms(charges: [Charges]) -> List<Fraction> {
+  claim result == charges.flat_map(part => part.due())
+
+  charges.flat_map(part => part.amounts())
 }
 
 // Returns the portion that's inside the quota and then the one that's over it, leaving out either

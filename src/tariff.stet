@@ -23,24 +23,36 @@ pub data Charges {
   on_quantity: Figure?,
 }
 
-pub fn Tariff.charge(self, value: Fraction, quantity: Quantity, rounding: Rounding?) -> Charges {
-  claim result.tariff == self and result.value == value and result.quantity == quantity
-  claim if @percent is some(percent) {
-    result.on_value is some(charge)
+// Whether these are the tariff's percentage of the value and its amount per unit times the
+// quantity, each rounded by this rule.
+pub spec fn Charges.are_right(self, rounding: Rounding?) -> Bool {
+  opaque
+
+  is_right_on_value = if @tariff.percent is some(percent) {
+    @on_value is some(charge)
       and charge.exact.is_ratio(
-        value.top() * percent.top(),
-        value.bottom() * percent.bottom() * 100,
+        @value.top() * percent.top(),
+        @value.bottom() * percent.bottom() * 100,
       )
+      and charge.follows(rounding)
   } else {
-    result.on_value is none
+    @on_value is none
   }
 
-  claim if @per_unit is some(amount) {
-    result.on_quantity is some(charge)
-      and charge.exact.is_ratio(Int(quantity) * amount.top(), 1_000_000 * amount.bottom())
+  is_right_on_quantity = if @tariff.per_unit is some(amount) {
+    @on_quantity is some(charge)
+      and charge.exact.is_ratio(Int(@quantity) * amount.top(), 1_000_000 * amount.bottom())
+      and charge.follows(rounding)
   } else {
-    result.on_quantity is none
+    @on_quantity is none
   }
+
+  is_right_on_value and is_right_on_quantity
+}
+
+pub fn Tariff.charge(self, value: Fraction, quantity: Quantity, rounding: Rounding?) -> Charges {
+  claim result.tariff == self and result.value == value and result.quantity == quantity
+  claim result.are_right(rounding)
 
   Charges {
     tariff: self,
@@ -53,12 +65,18 @@ pub fn Tariff.charge(self, value: Fraction, quantity: Quantity, rounding: Roundi
   }
 }
 
-// The one or two amounts that are charged, after any rounding.
-pub fn Charges.amounts(self) -> List<Fraction> {
-  [@on_value, @on_quantity].filter_map(charge => charge?.amount)
+pub spec fn Charges.due(self) -> [Fraction] {
+  on_value: [Fraction] = if @on_value is some(charge) { [charge.amount] } else { [] }
+  on_quantity: [Fraction] = if @on_quantity is some(charge) { [charge.amount] } else { [] }
+  on_value + on_quantity
 }
 
-pub fn Charges.total(self) -> Fraction { fraction.sum(@amounts()) }
+// The one or two amounts that are charged, after any rounding.
+pub fn Charges.amounts(self) -> List<Fraction> {
+  claim result == @due()
+
+  [@on_value, @on_quantity].filter_map(charge => charge?.amount)
+}
 
 // A row that names a quota has the code's tariff inside that quota.
 data Entry { code: Name, percent: Fraction?, per_unit: Fraction?, unit: Text?, quota: Text? }

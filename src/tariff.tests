@@ -11,7 +11,8 @@ fn mistake_in(rows: Str) -> Text {
 
 // The duty on 2.5 units that are worth 199.
 fn duty_under(row: Str, rounding: Rounding? = none) -> Text {
-  "{table_of(row)["A"].ordinary.charge(number("199"), units("2.5"), rounding).total()}"
+  charges = table_of(row)["A"].ordinary.charge(number("199"), units("2.5"), rounding)
+  "{fraction.sum(charges.amounts())}"
 }
 
 test "a tariff charges on value, on quantity or on both" {

@@ -4,6 +4,7 @@ import printf
 import ./estimate { AssessedLine, Assessment, Outcome }
 import ./exchange { Conversion, Rate }
 import ./fraction { Fraction }
+import ./line_duty
 import ./rounding { Figure }
 import ./sharing { Share }
 import ./shipment { Line, Shipment }
@@ -113,7 +114,7 @@ fn Page.add_duty(edit self, line: Line, value: Fraction, found: AssessedLine) {
     @add_charges("Charge{side}", charges, line.unit)
   }
 
-  terms = assessed.charges.flat_map(charges => charges.amounts()).map(amount => money(amount))
+  terms = line_duty.terms(assessed.charges).map(amount => money(amount))
   @step("Line duty", added(terms, assessed.duty))
   if found.duty_without_quota is some(duty) {
     @step("Note", "without the quota, this line would pay only {money(duty)}")

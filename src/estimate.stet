@@ -11,7 +11,7 @@ import ./rounding { Figure }
 import ./rulebook { Rules }
 import ./sharing
 import ./shipment { Line, Shipment }
-import ./tariff { Listing }
+import ./tariff { Charges, Listing, Tariff }
 import ./valuation { Valuation }
 
 // What doesn't change from one shipment to the next.
@@ -29,6 +29,48 @@ pub data Assessment { valuation: Valuation, lines: List<AssessedLine>, duty: Fig
 pub type Outcome = assessed(Assessment) | refused(reasons: List<Reason>, quotas: List<Text>)
 
 pub data Estimate { currency: Text, outcomes: List<(Shipment, Outcome)>, quotas: Map<Text, Quota> }
+
+// Whether this is the shipment's valuation, the duty on each of its lines, and their sum.
+spec fn Assessment.is_of(self, shipment: Shipment, tables: Tables) -> Bool {
+  opaque
+
+  @valuation.is_of(shipment, tables.rates, tables.rules)
+    and @lines.size == shipment.lines.size
+    and @valuation.customs_values.size == shipment.lines.size
+    and (every i, line in shipment.lines {
+      @lines[i].is_of(line, tables)
+        and @lines[i].assessed.is_on(@valuation.customs_values[i].amount, tables.rules)
+    })
+    and @duty.exact.is_sum_of(@lines.map(line => line.assessed.duty.amount))
+    and @duty.follows(tables.rules.roundings.get(:shipment_duty))
+}
+
+// Whether the line is charged by its own code's listing: at the quota's tariff on as much as the
+// quota had left, and at the ordinary tariff on the rest.
+spec fn AssessedLine.is_of(self, line: Line, tables: Tables) -> Bool {
+  opaque
+
+  listing = tables.listings.get(line.code) else return false
+  parts = @assessed.charges
+  lower = listing.in_quota
+    else return @quota_use is none and is_charged(parts, listing.ordinary, Int(line.quantity))
+  used = @quota_use else return false
+  inside = min(Int(line.quantity), Int(used.available))
+  over = Int(line.quantity) - inside
+  first_over = if inside > 0 { 1 } else { 0 }
+  used.quota == lower.quota
+    and Int(used.draw.inside) == inside
+    and Int(used.draw.over) == over
+    and first_over <= parts.size
+    and is_charged(parts[..first_over], lower.tariff, inside)
+    and is_charged(parts[first_over..], listing.ordinary, over)
+}
+
+// Whether `parts` is one part with this tariff and quantity, or is empty if the quantity is 0.
+spec fn is_charged(parts: [Charges], tariff: Tariff, quantity: Int) -> Bool {
+  if quantity == 0 { return parts.size == 0 }
+  parts.size == 1 and parts[0].tariff == tariff and Int(parts[0].quantity) == quantity
+}
 
 pub fn Estimate.new(
   take shipments: List<Shipment>,
@@ -53,6 +95,7 @@ pub fn Estimate.refused_count(self) -> Int {
 fn decide(shipment: Shipment, tables: Tables, edit quotas: Map<Text, Quota>) -> Outcome {
   claim if result is :refused(_, _) { identical(quotas, old quotas) }
   claim if result is :assessed(_) { valuation.has_rates(shipment, tables.rates) }
+  claim if result is :assessed(found) { found.is_of(shipment, tables) }
 
   reasons = tariff_problems(shipment.lines, tables.listings)
   valued = valuation.value(shipment, tables.rates, tables.rules) catch refused {
@@ -65,6 +108,12 @@ fn decide(shipment: Shipment, tables: Tables, edit quotas: Map<Text, Quota>) -> 
 
   var lines = List<AssessedLine>()
   for i, line in shipment.lines {
+    invariant lines.size == i
+    invariant every k, done in lines {
+      done.is_of(shipment.lines[k], tables)
+        and done.assessed.is_on(valued.customs_values[k].amount, tables.rules)
+    }
+
     lines.push(
       assess_line(line, valued.customs_values[i].amount, shipment.date, tables, edit quotas)
     )
@@ -108,6 +157,7 @@ fn assess_line(
   // However the line is split, all of it is charged, and none of it twice.
   claim result.assessed.charges.sum(part => Int(part.quantity)) == Int(line.quantity)
   claim sharing.adds_back(result.assessed.values, value)
+  claim result.is_of(line, tables) and result.assessed.is_on(value, tables.rules)
 
   listing = tables.listings[line.code]
   whole = Portion { tariff: listing.ordinary, quantity: line.quantity }

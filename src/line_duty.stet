@@ -70,11 +70,20 @@ pub fn terms(charges: [Charges]) -> List<Fraction> {
 // if it's empty.
 pub fn split(draw: Draw, in_quota: Tariff, ordinary: Tariff) -> List<Portion> {
   claim result.sum(portion => Int(portion.quantity)) == Int(draw.inside) + Int(draw.over)
+  claim result.size
+    == if draw.inside > 0 and draw.over > 0 {
+      2
+    } else if draw.inside > 0 or draw.over > 0 {
+      1
+    } else {
+      0
+    }
+
   claim every i, portion in result {
     if i == 0 and draw.inside > 0 {
       portion.tariff == in_quota and portion.quantity == draw.inside
     } else {
-      portion.tariff == ordinary
+      portion.tariff == ordinary and portion.quantity == draw.over
     }
   }
 

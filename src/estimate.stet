@@ -72,15 +72,39 @@ spec fn is_charged(parts: [Charges], tariff: Tariff, quantity: Int) -> Bool {
   parts.size == 1 and parts[0].tariff == tariff and Int(parts[0].quantity) == quantity
 }
 
+spec fn have_no_draw_after(quotas: Map<Text, Quota>, date: Date) -> Bool {
+  every _, quota in quotas { quota.has_no_draw_after(date) }
+}
+
 pub fn Estimate.new(
   take shipments: List<Shipment>,
   tables: Tables,
   take quotas: Map<Text, Quota>,
 ) -> Estimate {
+  proved require every _, quota in quotas { quota.draws.is_empty() }
+
+  // Each shipment is there once, in order of date, and within a day in the order that it was given.
+  claim keeps_ties(result.outcomes.map(pair => pair.0), old shipments, (a, b) => a.date < b.date)
+  claim result.outcomes.map(pair => pair.0).sorted((a, b) => a.date < b.date)
+  claim every (shipment, outcome) in result.outcomes {
+    if outcome is :assessed(found) {
+      found.is_of(shipment, tables) and valuation.has_rates(shipment, tables.rates)
+    }
+  }
+
   // The sort is stable, so shipments of the same day stay in the order that they were listed.
   shipments.sort_by(shipment => shipment.date)
   var outcomes = List<(Shipment, Outcome)>()
-  for shipment in take shipments {
+  spec in_order = shipments
+  for done, shipment in take shipments {
+    invariant outcomes.map(pair => pair.0) == in_order[..done]
+    invariant every later in in_order[done..] { have_no_draw_after(quotas, later.date) }
+    invariant every (earlier, outcome) in outcomes {
+      if outcome is :assessed(found) {
+        found.is_of(earlier, tables) and valuation.has_rates(earlier, tables.rates)
+      }
+    }
+
     outcome = decide(shipment, tables, edit quotas)
     outcomes.push((shipment, outcome))
   }
@@ -93,6 +117,8 @@ pub fn Estimate.refused_count(self) -> Int {
 }
 
 fn decide(shipment: Shipment, tables: Tables, edit quotas: Map<Text, Quota>) -> Outcome {
+  proved require have_no_draw_after(quotas, shipment.date)
+  claim have_no_draw_after(quotas, shipment.date)
   claim if result is :refused(_, _) { identical(quotas, old quotas) }
   claim if result is :assessed(_) { valuation.has_rates(shipment, tables.rates) }
   claim if result is :assessed(found) { found.is_of(shipment, tables) }
@@ -108,7 +134,7 @@ fn decide(shipment: Shipment, tables: Tables, edit quotas: Map<Text, Quota>) -> 
 
   var lines = List<AssessedLine>()
   for i, line in shipment.lines {
-    invariant lines.size == i
+    invariant lines.size == i and have_no_draw_after(quotas, shipment.date)
     invariant every k, done in lines {
       done.is_of(shipment.lines[k], tables)
         and done.assessed.is_on(valued.customs_values[k].amount, tables.rules)
@@ -154,6 +180,9 @@ fn assess_line(
   tables: Tables,
   edit quotas: Map<Text, Quota>,
 ) -> AssessedLine {
+  proved require have_no_draw_after(quotas, date)
+  claim have_no_draw_after(quotas, date)
+
   // However the line is split, all of it is charged, and none of it twice.
   claim result.assessed.charges.sum(part => Int(part.quantity)) == Int(line.quantity)
   claim sharing.adds_back(result.assessed.values, value)

@@ -40,8 +40,13 @@ pub fn Quota.drawn(self) -> Quantity {
   @opening - @remaining
 }
 
+pub spec fn Quota.has_no_draw_after(self, date: Date) -> Bool {
+  every draw in @draws { draw.date <= date }
+}
+
 // Imports have to draw in order of date.
 pub fn Quota.draw(edit self, date: Date, wanted: Quantity) -> Draw {
+  proved require @has_no_draw_after(date)
   require if @draws.last() is some(latest) { latest.date <= date }
   claim result.inside == min(wanted, old @remaining)
   claim result.inside + result.over == wanted and result.date == date
@@ -60,6 +65,10 @@ Balance is csv.Csv
 
 // Returns the quotas by name, in the file's order.
 pub fn read(text: Str) -> Map<Text, Quota> {
+  claim if succeeds {
+    every _, quota in result { quota.draws.is_empty() }
+  }
+
   var quotas = Map<Text, Quota>()
   for row in sheet.rows<Balance>(text) {
     name = row.cells.quota

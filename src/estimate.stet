@@ -1,5 +1,7 @@
 // Estimates a batch of shipments in order of import date, which is the order that they get quota
 // in.
+part ledger
+
 import time { Date }
 import ./exchange { Rates }
 import ./fraction { Fraction }
@@ -72,10 +74,6 @@ spec fn is_charged(parts: [Charges], tariff: Tariff, quantity: Int) -> Bool {
   parts.size == 1 and parts[0].tariff == tariff and Int(parts[0].quantity) == quantity
 }
 
-spec fn have_no_draw_after(quotas: Map<Text, Quota>, date: Date) -> Bool {
-  every _, quota in quotas { quota.has_no_draw_after(date) }
-}
-
 pub fn Estimate.new(
   take shipments: List<Shipment>,
   tables: Tables,
@@ -92,6 +90,25 @@ pub fn Estimate.new(
     }
   }
 
+  claim take_turns(all_lines(result.outcomes), old quotas)
+  claim account_for(all_lines(result.outcomes), old quotas, result.quotas)
+
+  // No more is charged at a quota's tariff than its balance allows.
+  claim every name, quota in old quotas {
+    inside(all_lines(result.outcomes), name) <= Int(quota.opening)
+  }
+
+  // No import pays the ordinary tariff on anything while a later one gets the quota.
+  claim every (early, first) in result.outcomes {
+    every (late, second) in result.outcomes {
+      every name: Text {
+        if early.date < late.date and inside(second.lines(), name) > 0 {
+          over(first.lines(), name) == 0
+        }
+      }
+    }
+  }
+
   // The sort is stable, so shipments of the same day stay in the order that they were listed.
   shipments.sort_by(shipment => shipment.date)
   var outcomes = List<(Shipment, Outcome)>()
@@ -105,7 +122,23 @@ pub fn Estimate.new(
       }
     }
 
+    invariant take_turns(all_lines(outcomes), old quotas)
+    invariant account_for(all_lines(outcomes), old quotas, quotas)
+    invariant every (_, outcome) in outcomes {
+      every name: Text { over(outcome.lines(), name) == 0 or left(quotas, name) == 0 }
+    }
+
+    invariant every j in 0..outcomes.size {
+      every i in 0..j {
+        every name: Text {
+          inside(outcomes[j].1.lines(), name) == 0 or over(outcomes[i].1.lines(), name) == 0
+        }
+      }
+    }
+
+    spec before = quotas
     outcome = decide(shipment, tables, edit quotas)
+    proof one_after_another(all_lines(outcomes), outcome.lines(), old quotas, before, quotas)
     outcomes.push((shipment, outcome))
   }
 
@@ -119,6 +152,7 @@ pub fn Estimate.refused_count(self) -> Int {
 fn decide(shipment: Shipment, tables: Tables, edit quotas: Map<Text, Quota>) -> Outcome {
   proved require have_no_draw_after(quotas, shipment.date)
   claim have_no_draw_after(quotas, shipment.date)
+  claim take_turns(result.lines(), old quotas) and account_for(result.lines(), old quotas, quotas)
   claim if result is :refused(_, _) { identical(quotas, old quotas) }
   claim if result is :assessed(_) { valuation.has_rates(shipment, tables.rates) }
   claim if result is :assessed(found) { found.is_of(shipment, tables) }
@@ -134,15 +168,17 @@ fn decide(shipment: Shipment, tables: Tables, edit quotas: Map<Text, Quota>) -> 
 
   var lines = List<AssessedLine>()
   for i, line in shipment.lines {
+    invariant take_turns(lines, old quotas) and account_for(lines, old quotas, quotas)
     invariant lines.size == i and have_no_draw_after(quotas, shipment.date)
     invariant every k, done in lines {
       done.is_of(shipment.lines[k], tables)
         and done.assessed.is_on(valued.customs_values[k].amount, tables.rules)
     }
 
-    lines.push(
-      assess_line(line, valued.customs_values[i].amount, shipment.date, tables, edit quotas)
-    )
+    spec before = quotas
+    next = assess_line(line, valued.customs_values[i].amount, shipment.date, tables, edit quotas)
+    proof one_after_another(lines, [next], old quotas, before, quotas)
+    lines.push(next)
   }
 
   total = fraction.sum(lines.map(line => line.assessed.duty.amount))
@@ -182,6 +218,8 @@ fn assess_line(
 ) -> AssessedLine {
   proved require have_no_draw_after(quotas, date)
   claim have_no_draw_after(quotas, date)
+
+  claim take_turns([result], old quotas) and account_for([result], old quotas, quotas)
 
   // However the line is split, all of it is charged, and none of it twice.
   claim result.assessed.charges.sum(part => Int(part.quantity)) == Int(line.quantity)

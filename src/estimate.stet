@@ -32,6 +32,40 @@ pub type Outcome = assessed(Assessment) | refused(reasons: List<Reason>, quotas:
 
 pub data Estimate { currency: Text, outcomes: List<(Shipment, Outcome)>, quotas: Map<Text, Quota> }
 
+// Whether the shipment was estimated from all that it needs, or else refused for true reasons.
+spec fn Outcome.is_of(self, shipment: Shipment, tables: Tables) -> Bool {
+  opaque
+
+  match self {
+    :assessed(found) => valuation.has_rates(shipment, tables.rates)
+      and (every line in shipment.lines { has_tariff(line, tables.listings) })
+      and found.is_of(shipment, tables)
+    :refused(reasons, _) => not reasons.is_empty()
+      and (shipment.lines.is_empty()
+        or valuation.name_missing_rates(reasons, shipment, tables.rates))
+      and every reason in reasons {
+        valuation.is_obstacle(reason, shipment, tables.rates, tables.rules)
+          or is_tariff_problem(reason, shipment.lines, tables.listings)
+      }
+  }
+}
+
+spec fn has_tariff(line: Line, listings: Map<Text, Listing>) -> Bool {
+  listings.get(line.code) is some(listing) and (listing.unit is none or listing.unit == line.unit)
+}
+
+spec fn is_tariff_problem(reason: Reason, lines: [Line], listings: Map<Text, Listing>) -> Bool {
+  match reason {
+    :no_tariff(number, code) =>
+      lines.get(number - 1) is some(line) and line.code == code and not listings.has(code)
+    :wrong_unit(number, unit, needed) => lines.get(number - 1) is some(line)
+      and line.unit == unit
+      and unit != needed
+      and listings.get(line.code)?.unit == needed
+    else => false
+  }
+}
+
 // Whether this is the shipment's valuation, the duty on each of its lines, and their sum.
 spec fn Assessment.is_of(self, shipment: Shipment, tables: Tables) -> Bool {
   opaque
@@ -84,11 +118,7 @@ pub fn Estimate.new(
   // Each shipment is there once, in order of date, and within a day in the order that it was given.
   claim keeps_ties(result.outcomes.map(pair => pair.0), old shipments, (a, b) => a.date < b.date)
   claim result.outcomes.map(pair => pair.0).sorted((a, b) => a.date < b.date)
-  claim every (shipment, outcome) in result.outcomes {
-    if outcome is :assessed(found) {
-      found.is_of(shipment, tables) and valuation.has_rates(shipment, tables.rates)
-    }
-  }
+  claim every (shipment, outcome) in result.outcomes { outcome.is_of(shipment, tables) }
 
   claim take_turns(all_lines(result.outcomes), old quotas)
   claim account_for(all_lines(result.outcomes), old quotas, result.quotas)
@@ -116,11 +146,7 @@ pub fn Estimate.new(
   for done, shipment in take shipments {
     invariant outcomes.map(pair => pair.0) == in_order[..done]
     invariant every later in in_order[done..] { have_no_draw_after(quotas, later.date) }
-    invariant every (earlier, outcome) in outcomes {
-      if outcome is :assessed(found) {
-        found.is_of(earlier, tables) and valuation.has_rates(earlier, tables.rates)
-      }
-    }
+    invariant every (earlier, outcome) in outcomes { outcome.is_of(earlier, tables) }
 
     invariant take_turns(all_lines(outcomes), old quotas)
     invariant account_for(all_lines(outcomes), old quotas, quotas)
@@ -154,8 +180,7 @@ fn decide(shipment: Shipment, tables: Tables, edit quotas: Map<Text, Quota>) -> 
   claim have_no_draw_after(quotas, shipment.date)
   claim take_turns(result.lines(), old quotas) and account_for(result.lines(), old quotas, quotas)
   claim if result is :refused(_, _) { identical(quotas, old quotas) }
-  claim if result is :assessed(_) { valuation.has_rates(shipment, tables.rates) }
-  claim if result is :assessed(found) { found.is_of(shipment, tables) }
+  claim result.is_of(shipment, tables)
 
   reasons = tariff_problems(shipment.lines, tables.listings)
   valued = valuation.value(shipment, tables.rates, tables.rules) catch refused {
@@ -187,6 +212,11 @@ fn decide(shipment: Shipment, tables: Tables, edit quotas: Map<Text, Quota>) -> 
 }
 
 fn tariff_problems(lines: [Line], listings: Map<Text, Listing>) -> List<Reason> {
+  claim every reason in result { is_tariff_problem(reason, lines, listings) }
+  claim if result.is_empty() {
+    every line in lines { has_tariff(line, listings) }
+  }
+
   var reasons = List<Reason>()
   for i, line in lines {
     if listings.get(line.code) is not some(listing) {

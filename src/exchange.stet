@@ -111,6 +111,7 @@ pub spec fn Conversion.is_of(
 pub fn Rates.convert(self, money: Money, date: Date, rounding: Rounding?) -> Conversion {
   claim succeeds == @covers(money.currency, date)
   claim if succeeds { result.is_of(money, date, self, rounding) }
+  claim if fails NoRate(gap) { gap.currency == money.currency and gap.date == date }
 
   if money.currency == @duty_currency {
     return Conversion { original: money, rate: none, value: Figure(money.amount, none) }

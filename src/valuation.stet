@@ -77,6 +77,48 @@ spec fn Spread.goes_by(self, basis: Basis, lines: [Line], goods: [Conversion]) -
     }
 }
 
+spec fn uses_currency(shipment: Shipment, currency: Str) -> Bool {
+  (any line in shipment.lines { line.goods.currency == currency })
+    or (shipment.freight is some(bill) and bill.cost.currency == currency)
+}
+
+// Whether the reason is true of the shipment, and so it really can't be valued.
+pub spec fn is_obstacle(reason: Reason, shipment: Shipment, rates: Rates, rules: Rules) -> Bool {
+  lines = shipment.lines
+  match reason {
+    :no_lines => lines.is_empty()
+    :no_rate(gap) => gap.date == shipment.date
+      and uses_currency(shipment, gap.currency)
+      and not rates.covers(gap.currency, gap.date)
+    :no_weight(number) => shipment.freight?.basis == :weight and lacks_weight(lines, number)
+    :nothing_to_spread_by(:weight) => shipment.freight?.basis == :weight
+      and every line in lines { line.weight is some(weight) and weight.top() == 0 }
+    :nothing_to_spread_by(:value) => shipment.freight?.basis == :value
+      and every line in lines { is_worthless(line, shipment, rates, rules) }
+    :no_tariff(_, _) | :wrong_unit(_, _, _) => false
+  }
+}
+
+spec fn lacks_weight(lines: [Line], number: Int) -> Bool {
+  1 <= number <= lines.size and lines[number - 1].weight is none
+}
+
+// Whether the goods come to 0 in the duty currency, which they may do by being rounded.
+spec fn is_worthless(line: Line, shipment: Shipment, rates: Rates, rules: Rules) -> Bool {
+  any goods: Conversion {
+    is_conversion(goods, line.goods, shipment, rates, rules) and goods.value.amount.top() == 0
+  }
+}
+
+// Whether the reasons name every currency of the shipment that has no rate for its date.
+pub spec fn name_missing_rates(reasons: [Reason], shipment: Shipment, rates: Rates) -> Bool {
+  every currency: Text {
+    if uses_currency(shipment, currency) and not rates.covers(currency, shipment.date) {
+      any reason in reasons { reason is :no_rate(gap) and gap.currency == currency }
+    }
+  }
+}
+
 pub fn value(shipment: Shipment, rates: Rates, rules: Rules) -> Valuation {
   claim if succeeds {
     has_rates(shipment, rates) and result.is_of(shipment, rates, rules)
@@ -87,6 +129,12 @@ pub fn value(shipment: Shipment, rates: Rates, rules: Rules) -> Valuation {
       and spread.cost.original == bill.cost
       and spread.shares.size == shipment.lines.size
       and sharing.adds_back(spread.shares, spread.cost.value.amount)
+  }
+
+  claim if fails Refused(refused) {
+    not refused.reasons.is_empty()
+      and (every reason in refused.reasons { is_obstacle(reason, shipment, rates, rules) })
+      and (shipment.lines.is_empty() or name_missing_rates(refused.reasons, shipment, rates))
   }
 
   if shipment.lines.is_empty() { fail Refused { reasons: [:no_lines] } }
@@ -124,6 +172,14 @@ fn convert(money: Money, shipment: Shipment, rates: Rates, rules: Rules) -> Conv
 
 // Lists every currency that lacks a rate, so that the broker can look them all up at once.
 fn missing_rates(shipment: Shipment, rates: Rates) -> List<Reason> {
+  claim name_missing_rates(result, shipment, rates)
+  claim every reason in result {
+    reason is :no_rate(gap)
+      and gap.date == shipment.date
+      and uses_currency(shipment, gap.currency)
+      and not rates.covers(gap.currency, gap.date)
+  }
+
   var amounts = shipment.lines.map(line => line.goods), reasons = List<Reason>()
   if shipment.freight is some(bill) { amounts.push(bill.cost) }
   for money in amounts {
@@ -138,6 +194,12 @@ fn missing_rates(shipment: Shipment, rates: Rates) -> List<Reason> {
 fn weights_of(lines: [Line]) -> List<Fraction> {
   claim if succeeds {
     result.size == lines.size and every i, line in lines { line.weight == result[i] }
+  }
+
+  claim if fails Refused(refused) {
+    not refused.reasons.is_empty() and every reason in refused.reasons {
+      reason is :no_weight(number) and lacks_weight(lines, number)
+    }
   }
 
   var weights = List<Fraction>(), reasons = List<Reason>()

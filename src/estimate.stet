@@ -114,6 +114,7 @@ pub fn Estimate.new(
   take quotas: Map<Text, Quota>,
 ) -> Estimate {
   proved require every _, quota in quotas { quota.draws.is_empty() }
+  proved require tariff.match_quotas(tables.listings, quotas)
 
   // Each shipment is there once, in order of date, and within a day in the order that it was given.
   claim keeps_ties(result.outcomes.map(pair => pair.0), old shipments, (a, b) => a.date < b.date)

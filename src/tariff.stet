@@ -83,8 +83,20 @@ data Entry { code: Name, percent: Fraction?, per_unit: Fraction?, unit: Text?, q
 
 Entry is csv.Csv
 
+// Whether each quota that a listing names has a balance, in the unit that the listing demands of a
+// line. So litres can't be drawn from a quota of kilograms.
+pub spec fn match_quotas(listings: Map<Text, Listing>, quotas: Map<Text, Quota>) -> Bool {
+  every _, listing in listings {
+    if listing.in_quota is some(lower) {
+      quotas.get(lower.quota) is some(quota) and listing.unit == quota.unit
+    }
+  }
+}
+
 // Returns the listings by code.
 pub fn read(text: Str, quotas: Map<Text, Quota>) -> Map<Text, Listing> {
+  claim if succeeds { match_quotas(result, quotas) }
+
   rows = sheet.rows<Entry>(text)
   var listings = Map<Text, Listing>()
   for row in rows {

@@ -1,14 +1,17 @@
 #!/usr/bin/env python3
 """Checks $PROGRAM's report on generated folders, against a plain model in Python's fractions.
 
-Every amount in the report has to be the model's, and every printed equation has to be true.
+The model writes out the whole report, and the program's has to be the same, as do its standard
+error and its exit code. Apart from that, every printed equation has to be true.
 """
+import datetime
 import math
 import os
 import random
 import re
 import subprocess
-from collections import Counter
+from collections import Counter, namedtuple
+from difflib import ndiff
 from fractions import Fraction as F
 
 STAGES = ["conversions", "customs values", "charges", "line duty", "shipment duty"]
@@ -26,6 +29,8 @@ COLUMNS = {
     "shipments": "shipment date freight freight_currency freight_by",
     "invoices": "shipment item code quantity unit weight value currency",
 }
+Shipment = namedtuple("Shipment", COLUMNS["shipments"])
+Line = namedtuple("Line", COLUMNS["invoices"])
 
 
 def shown(x, places=2):
@@ -46,31 +51,39 @@ def generate(rng):
     def sometimes(odd, usual):
         return odd if rng.random() < 0.04 else usual
 
-    def day(n): return f"2027-01-{n:02}"
-    def currency(): return rng.choice(["USD", "EUR", "JPY"])
+    def day(n): return str(datetime.date(2026, 12, 28) + datetime.timedelta(n))
+    def currency(): return rng.choice(["USD", "EUR", "JPY"]) if rng.random() < 0.98 else "GBP"
     def step(): return F(rng.choice(["0.01", "0.05", "1", "10"]))
 
     job = {name: [] for name in COLUMNS}
+    job["currency"], *foreigners = rng.sample(["USD", "EUR", "JPY"], 3)
     job["rules"] = {s: (step(), rng.choice(list(MODES))) for s in STAGES if rng.random() < 0.5}
     job["steps"] = {s: step() for s in ["freight shares", "split values"] if rng.random() < 0.5}
-    for foreign in ["EUR", "JPY"]:
-        for first, last in [(1, 3), (rng.choice([4, 5]), rng.choice([6, 7]))]:
-            job["rates"].append((day(first), day(last), *rng.sample([foreign, "USD"], 2), number(3)))
+    for foreign in foreigners:
+        # The single days at either end make sure that a gap is explained by the nearest rates.
+        periods = [(1, 3), (rng.choice([4, 5]), rng.choice([6, 7]))]
+        for first, last in periods + [(n, n) for n in [-2, 9] if rng.random() < 0.3]:
+            pair = rng.sample([foreign, job["currency"]], 2)
+            job["rates"].append((day(first), day(last), *pair, number(3)))
     job["quotas"] = [(name, sometimes(F(0), number(40)), "kg") for name in "PQ"]
     for code in "ABCD":
         for quota in [None] + ([rng.choice("PQ")] if code != "D" else []):
-            percent, per_unit = number(30), number(2)
-            parts = rng.choice([(percent, None), (None, per_unit), (percent, per_unit)])
-            job["tariffs"].append((code, *parts, "kg", quota))
-    for n in range(rng.randint(0, 6)):
+            percent, per_unit = sometimes(F(0), number(30)), number(2)
+            job["tariffs"].append((code, *rng.choice([
+                (percent, None, rng.choice(["kg", None])),
+                (None, per_unit, "kg"),
+                (percent, per_unit, "kg"),
+            ]), quota))
+    for n in range(rng.randint(0, 8)):
         freight = rng.choice([F(0), number(5), number(500)])
         basis = rng.choice(["weight", "value"])
-        job["shipments"].append((f"S{n}", day(rng.randint(1, 7)), freight, currency(), basis))
-        for _ in range(sometimes(0, rng.randint(1, 4))):
+        date = day(sometimes(0, rng.randint(1, 7)))
+        job["shipments"].append((f"S{n}", date, freight, currency(), basis))
+        for k in range(sometimes(0, rng.randint(1, 4))):
             job["invoices"].append((
-                f"S{n}", "goods", sometimes("X", rng.choice("ABCD")), number(15),
+                f"S{n}", f"item {k}", sometimes("X", rng.choice("ABCD")), number(15),
                 sometimes("l", "kg"), sometimes(rng.choice([None, F(0)]), number(3)),
-                sometimes(F(0), number(900)), currency(),
+                sometimes(rng.choice([F(0), F(1, 1000)]), number(900)), currency(),
             ))
     for name in COLUMNS:
         rng.shuffle(job[name])
@@ -79,7 +92,7 @@ def generate(rng):
 
 def write(job):
     with open("job/rules.txt", "w") as file:
-        print("duty in USD", file=file)
+        print("duty in", job["currency"], file=file)
         for stage, (step, mode) in job["rules"].items():
             print(f"round {stage} to {shown(step, 0)} {mode}", file=file)
         for shares, step in job["steps"].items():
@@ -91,122 +104,228 @@ def write(job):
                 print(",".join(cells), file=file)
 
 
-class Refused(Exception):
-    pass
-
-
 def share(total, weights, step):
-    if not any(weights):
-        raise Refused
+    """Returns each share, with the way that the report gives it."""
     exact = [total * weight / sum(weights) for weight in weights]
-    if step is None:
-        return exact
-    shares = [amount // step * step for amount in exact]
-    for i in sorted(range(len(exact)), key=lambda i: -(exact[i] % step)):
-        shares[i] += min(step, total - sum(shares))
+    shares = list(exact)
+    if step is not None:
+        shares = [amount // step * step for amount in exact]
+        for i in sorted(range(len(exact)), key=lambda i: -(exact[i] % step)):
+            shares[i] += min(step, total - sum(shares))
     assert sum(shares) == total
-    return shares
+    return [(x, shown(x) if x == e else f"{shown(e)} → {shown(x)} (rounded to add back)")
+            for x, e in zip(shares, exact)]
 
 
-def model(job):
-    """Returns the (label, amount) of each step in the report, and the quotas that are left."""
-    def rounded(stage, amount):
-        if stage not in job["rules"]:
-            return amount
-        step, mode = job["rules"][stage]
-        return MODES[mode](amount / step) * step
+def table(rows, text_columns):
+    widths = [max(map(len, column)) for column in zip(*rows)]
+    return ["  ".join((cell.ljust if i < text_columns else cell.rjust)(widths[i])
+                      for i, cell in enumerate(row)) for row in rows]
 
-    def convert(amount, currency, date):
-        if currency == "USD":
-            return amount
-        for first, last, base, quote, rate in job["rates"]:
-            if currency in (base, quote) and first <= date <= last:
-                return rounded("conversions", amount * rate if quote == "USD" else amount / rate)
-        raise Refused
 
-    def line_duty(code, quantity, value):
-        tariffs = {row[4]: row[1:3] for row in job["tariffs"] if row[0] == code}
-        parts = [("", quantity, tariffs.pop(None))]
-        for quota, lower in tariffs.items():
-            inside = min(quantity, left[quota])
-            left[quota] -= inside
-            parts = [(" inside", inside, lower), (" over", quantity - inside, parts[0][2])]
-        parts = [part for part in parts if part[1] > 0]
-        values = share(value, [part[1] for part in parts], job["steps"].get("split values"))
-        duty = 0
-        for (side, units, (percent, per_unit)), part_value in zip(parts, values):
+class Model:
+    """Methods that work out an amount return it with the arithmetic that the report should give."""
+
+    def __init__(self, job):
+        self.job = job
+        self.left = {name: balance for name, balance, _ in job["quotas"]}
+        self.report, self.errors = [], []
+
+    def step(self, label, arithmetic):
+        self.report.append(f"    {label:15}{arithmetic}")
+
+    def rounded(self, stage, exact):
+        if stage in self.job["rules"]:
+            step, mode = self.job["rules"][stage]
+            amount = MODES[mode](exact / step) * step
+            if amount != exact:
+                return amount, f"{shown(exact)} → {shown(amount)} ({mode} to {shown(step, 0)})"
+        return exact, shown(exact)
+
+    def added(self, stage, terms):
+        amount, text = self.rounded(stage, sum(terms))
+        return amount, f"{' + '.join(map(shown, terms))} = {text}" if len(terms) > 1 else text
+
+    def rates(self, currency):
+        return [row for row in self.job["rates"] if currency in row[2:4]]
+
+    def rate(self, currency, date):
+        return next((row for row in self.rates(currency) if row[0] <= date <= row[1]), None)
+
+    def convert(self, amount, currency, date):
+        if currency == self.job["currency"]:
+            return amount, f"{shown(amount)} {currency}"
+        _, _, base, _, rate = self.rate(currency, date)
+        sign, exact = ("×", amount * rate) if base == currency else ("÷", amount / rate)
+        converted, text = self.rounded("conversions", exact)
+        return converted, f"{shown(amount)} {currency} {sign} {shown(rate, 0)} = {text}"
+
+    def foreign(self, shipment, lines):
+        currencies = [line.currency for line in lines]
+        currencies += [shipment.freight_currency] if shipment.freight else []
+        return [c for c in dict.fromkeys(currencies) if c != self.job["currency"]]
+
+    def no_rate(self, currency, date):
+        ends = [row[1] for row in self.rates(currency) if row[1] < date]
+        starts = [row[0] for row in self.rates(currency) if row[0] > date]
+        nearest = [f"the previous one ended on {max(ends)}"] if ends else []
+        nearest += [f"the next one starts on {min(starts)}"] if starts else []
+        why = ", and ".join(nearest) or "there's none for any date"
+        return f"no exchange rate for {currency} covers {date}: {why}"
+
+    def weights(self, shipment, lines):
+        if shipment.freight_by == "weight":
+            return [line.weight for line in lines]
+        return [self.convert(line.value, line.currency, shipment.date)[0] for line in lines]
+
+    def tariffs(self, code):
+        """The code's tariffs by quota, where the ordinary one has none."""
+        return {row[4]: row[1:4] for row in self.job["tariffs"] if row[0] == code}
+
+    def reasons(self, shipment, lines):
+        if not lines:
+            return ["it has no invoice lines"]
+        found = [self.no_rate(currency, shipment.date) for currency in self.foreign(shipment, lines)
+                 if not self.rate(currency, shipment.date)]
+        if shipment.freight and not found:
+            basis, weights = shipment.freight_by, self.weights(shipment, lines)
+            found = [f"line {n} has no weight, and the freight is spread by weight"
+                     for n, weight in enumerate(weights, 1) if weight is None]
+            if not found and not any(weights):
+                found = [f"the freight can't be spread by {basis}, since every line's {basis} is 0"]
+        for n, line in enumerate(lines, 1):
+            tariffs = self.tariffs(line.code)
+            if not tariffs:
+                found.append(f"line {n} has the code {line.code}, which isn't in the tariff table")
+            elif line.unit != "kg" and any(quota or unit for quota, (*_, unit) in tariffs.items()):
+                found.append(f"line {n} is counted in {line.unit}, "
+                             "but its tariff or quota is counted in kg")
+        return found
+
+    def charge(self, line, value, parts):
+        """Returns the duty on a line that's in these parts, and the steps that lead to it."""
+        steps, terms = [], []
+        quantities = [units for _, units, _ in parts]
+        values = share(value, quantities, self.job["steps"].get("split values"))
+        for (side, units, (percent, per_unit, _)), (part, text) in zip(parts, values):
             if len(parts) > 1:
-                steps.append(("Value" + side, part_value))
-            for rate, base in [(percent, part_value / 100), (per_unit, units)]:
-                if rate is not None:
-                    steps.append(("Charge" + side, rounded("charges", rate * base)))
-                    duty += steps[-1][1]
-        return rounded("line duty", duty)
+                ratio = f"{shown(value)} × {shown(units, 0)} ÷ {shown(line.quantity, 0)}"
+                steps.append(("Value" + side, f"{ratio} = {text}"))
+            charges = []
+            if percent is not None:
+                charges.append((part * percent / 100, f"{shown(part)} × {shown(percent, 0)}%"))
+            if per_unit is not None:
+                charges.append((units * per_unit, f"{shown(units, 0)} kg × {shown(per_unit)}"))
+            for exact, product in charges:
+                amount, text = self.rounded("charges", exact)
+                terms.append(amount)
+                steps.append(("Charge" + side, f"{product} = {text}"))
+        duty, text = self.added("line duty", terms)
+        return duty, steps + [("Line duty", text)]
 
-    left = {name: balance for name, balance, _ in job["quotas"]}
-    steps, total = [], F(0)
-    for name, date, freight, currency, basis in sorted(job["shipments"], key=lambda s: s[1]):
-        lines = [row[2:] for row in job["invoices"] if row[0] == name]
-        try:
-            if not lines or any(code == "X" or unit != "kg" for code, _, unit, *_ in lines):
-                raise Refused
-            goods = [convert(line[4], line[5], date) for line in lines]
-            weights = goods if basis == "value" else [line[3] for line in lines]
-            if freight and None in weights:
-                raise Refused
-            shares = [0] * len(lines)
-            if freight:
-                cost = convert(freight, currency, date)
-                shares = share(cost, weights, job["steps"].get("freight shares"))
-        except Refused:
-            steps.append((name, "refused"))
-            continue
+    def line_duty(self, line, value):
+        tariffs = self.tariffs(line.code)
+        ordinary = tariffs.pop(None)
+        duty, steps = self.charge(line, value, [("", line.quantity, ordinary)])
+        for quota, lower in tariffs.items():
+            inside = min(line.quantity, self.left[quota])
+            over = line.quantity - inside
+            self.step("Quota", f"{quota} had {shown(self.left[quota], 0)} kg left: "
+                               f"{shown(inside, 0)} inside it, {shown(over, 0)} over")
+            self.left[quota] -= inside
+            parts = [(" inside", inside, lower), (" over", over, ordinary)]
+            without = duty
+            duty, steps = self.charge(line, value, [part for part in parts if part[1] > 0])
+            if without < duty:
+                note = f"without the quota, this line would pay only {shown(without)}"
+                steps.append(("Note", note))
+        for step in steps:
+            self.step(*step)
+        return duty
+
+    def assess(self, shipment, lines):
+        for currency in self.foreign(shipment, lines):
+            first, last, base, quote, rate = self.rate(currency, shipment.date)
+            self.report.append(f"  Rate: 1 {base} = {shown(rate, 0)} {quote}, "
+                               f"from {first} to {last}")
+        if shipment.freight:
+            cost, text = self.convert(shipment.freight, shipment.freight_currency, shipment.date)
+            self.report.append(f"  Freight by {shipment.freight_by}: {text}")
+            weights = self.weights(shipment, lines)
+            shares = share(cost, weights, self.job["steps"].get("freight shares"))
         duty = 0
-        for (code, quantity, *_), converted, freight_share in zip(lines, goods, shares):
-            value = rounded("customs values", converted + freight_share)
-            steps += [("Goods", converted)] + [("Freight share", freight_share)] * (freight > 0)
-            steps.append(("Customs value", value))
-            steps.append(("Line duty", line_duty(code, quantity, value)))
-            duty += steps[-1][1]
-        steps.append((name, rounded("shipment duty", duty)))
-        total += steps[-1][1]
-    steps.append(("Total", total))
-    return [(label, x if x == "refused" else shown(x)) for label, x in steps], left
+        for i, line in enumerate(lines):
+            quantity = f"{shown(line.quantity, 0)} {line.unit}"
+            self.report += ["", f"  Line {i + 1}: {line.item}, code {line.code}, {quantity}"]
+            goods, text = self.convert(line.value, line.currency, shipment.date)
+            self.step("Goods", text)
+            terms = [goods]
+            if shipment.freight:
+                places = 2 if shipment.freight_by == "value" else 0
+                ratio = f"{shown(weights[i], places)} ÷ {shown(sum(weights), places)}"
+                self.step("Freight share", f"{shown(cost)} × {ratio} = {shares[i][1]}")
+                terms.append(shares[i][0])
+            value, text = self.added("customs values", terms)
+            self.step("Customs value", text)
+            duty += self.line_duty(line, value)
+        duty, text = self.rounded("shipment duty", duty)
+        self.report += ["", f"  Shipment duty, the sum of its lines: {text}"]
+        return duty
+
+    def refuse(self, shipment, lines, reasons):
+        self.report += [f"  REFUSED: {reason}" for reason in reasons]
+        self.errors += [f"duty: {shipment.shipment} is refused: {reason}" for reason in reasons]
+        for quota in dict.fromkeys(quota for line in lines for quota in self.tariffs(line.code)):
+            if self.left.get(quota):
+                self.report.append(f"  It has drawn nothing from quota {quota}. "
+                                   "Once it does, later shipments may pay more.")
+
+    def run(self):
+        """Returns the lines of the report and of standard error, and the exit code."""
+        currency = self.job["currency"]
+        legend = "→ marks a rounding. A number that ends in … is cut short only in print."
+        self.report += [f"Import duty estimate, in {currency}", legend, ""]
+        rows, total, refused = [["Shipment", "Imported", f"Duty in {currency}"]], F(0), 0
+        for shipment in sorted(map(Shipment._make, self.job["shipments"]), key=lambda s: s.date):
+            lines = [Line(*row) for row in self.job["invoices"] if row[0] == shipment.shipment]
+            self.report.append(f"Shipment {shipment.shipment}, imported {shipment.date}")
+            if reasons := self.reasons(shipment, lines):
+                self.refuse(shipment, lines, reasons)
+                refused += 1
+            else:
+                duty = self.assess(shipment, lines)
+                total += duty
+            rows.append([shipment.shipment, shipment.date, "refused" if reasons else shown(duty)])
+            self.report.append("")
+        rows.append(["Total", f"without {refused} refused" if refused else "", shown(total)])
+        quotas = [["Quota", "Unit", "Opening", "Drawn", "Left"]]
+        for name, opening, unit in self.job["quotas"]:
+            left = self.left[name]
+            quotas.append([name, unit, *(shown(x, 0) for x in [opening, opening - left, left])])
+        self.report += table(rows, 2) + [""] + table(quotas, 2)
+        return self.report, self.errors, 1 if refused else 0
 
 
-def last_amount(arithmetic):
-    """Returns what a step comes to, after checking its equation if that's printed in full."""
+def check_equation(line):
+    """Works out a line's equation from the printed numbers, if they're printed in full."""
+    if line.startswith("  Freight by"):
+        arithmetic = line.partition(": ")[2]
+    else:
+        arithmetic = line[19:] if line.startswith("    ") else ""
     left, equals, right = arithmetic.rpartition(" = ")
     if equals and "…" not in left:
         formula = re.sub(r" (kg|USD|EUR|JPY)", "", left).replace("%", " / 100")
         formula = re.sub(r"[\d.]+", r"F('\g<0>')", formula.replace("×", "*").replace("÷", "/"))
-        assert shown(eval(formula)) == right.split()[0], arithmetic
-    return right.split(" → ")[-1].split()[0]
+        assert shown(eval(formula)) == right.split()[0], line
 
 
-def read_report(report):
-    steps, left = [], {}
-    for line in report.splitlines():
-        words = line.split()
-        if ", imported " in line:
-            name = words[1].rstrip(",")
-        elif line.startswith("  REFUSED") and steps[-1:] != [(name, "refused")]:
-            steps.append((name, "refused"))
-        elif line.startswith("  Freight by"):
-            last_amount(line.partition(": ")[2])
-        elif line.startswith("    ") and words[0] not in ("Quota", "Note"):
-            steps.append((line[:19].strip(), last_amount(line[19:])))
-        elif line.startswith("  Shipment duty"):
-            steps.append((name, last_amount(line.partition(": ")[2])))
-        elif re.match(r"S\d", line):
-            assert (words[0], words[-1]) in steps, line
-        elif line.startswith("Total"):
-            steps.append(("Total", words[-1]))
-        elif re.match("[PQ] ", line):
-            assert F(words[2]) == F(words[3]) + F(words[4]), line
-            left[words[0]] = F(words[4])
-    return steps, left
-
+# How often each kind of line has to turn up, so that the folders can't quietly stop producing one.
+NEEDED = dict.fromkeys(["REFUSED", "Value inside", "Freight share", "Note  ", "Rate: "], 100)
+NEEDED |= dict.fromkeys([
+    "no invoice lines", "none for any date", ": the next one", ", and the next one",
+    "has no weight", "weight is 0", "value is 0", "has the code", "is counted in l",
+    "drawn nothing", " 0 inside it", "rounded to add back", *(f"({mode} to" for mode in MODES),
+], 3)
 
 os.mkdir("job")
 seen = Counter()
@@ -214,9 +333,12 @@ for seed in range(1000):
     job = generate(random.Random(seed))
     write(job)
     run = subprocess.run([os.environ["PROGRAM"], "job"], capture_output=True, encoding="utf-8")
-    steps, left = model(job)
-    assert read_report(run.stdout) == (steps, left), f"seed {seed}\n{steps}\n{run.stdout}{run.stderr}"
-    assert run.returncode == any(amount == "refused" for _, amount in steps), f"seed {seed}"
-    seen.update("refused" if amount == "refused" else label for label, amount in steps)
+    report, errors, exit_code = Model(job).run()
+    printed = run.stdout.splitlines()
+    assert printed == report, "\n".join([f"seed {seed}: {run.stderr}", *ndiff(report, printed)])
+    assert (run.stderr.splitlines(), run.returncode) == (errors, exit_code), f"seed {seed}: {run}"
+    for line in printed:
+        check_equation(line)
+    seen.update({kind: run.stdout.count(kind) for kind in NEEDED})
 
-assert min(seen[kind] for kind in ["refused", "Value inside", "Freight share"]) > 100, seen
+assert all(seen[kind] > count for kind, count in NEEDED.items()), seen

@@ -64,6 +64,12 @@ test "a sheet may come from a spreadsheet" {
   ) == "no mistake"
 }
 
+test "a lone row isn't mistaken for the headings of an empty sheet" {
+  expect mistake_in("2027-01-01,2027-01-31,EUR,USD,1.1")
+    == "line 1: first_day: there's no column with this name"
+  expect mistake_in(each("", "\n", ",,,\n", heading)) == "no mistake"
+}
+
 test "a cell that doesn't fit is named by its line and column" {
   expect mistake_in(heading + "2027-02-30,2027-03-01,EUR,USD,1")
     == "line 2: first_day: must be a date, such as 2026-01-02"

@@ -30,7 +30,10 @@ pub data Rules {
 
 pub fn read(text: Str) -> Rules {
   var rules = Rules { currency: "" }
-  for index, line in text.trim_prefix("\u{FEFF}").lines() {
+
+  // A lone CR ends a line too, or else a comment would swallow the rules that follow it.
+  plain = text.trim_prefix("\u{FEFF}").replace("\r\n", "\n").replace("\r", "\n")
+  for index, line in plain.lines() {
     words = line.cut('#').0.words().list()
     rules.add(words) catch Unclear(e) { fail Mistake { line: index + 1, message: e.message } }
   }

@@ -15,6 +15,12 @@ test "rules may have comments, blank lines and any spacing" {
   expect "{rules.share_steps[:freight]}" == "1"
 }
 
+test "a comment ends with its line, however that ends" {
+  rules = read("duty in USD # ours{each("\n", "\r\n", "\r")}round line duty to 1 up")
+  expect rules.roundings.keys() == [:line_duty]
+  expect mistake_in("duty in USD\r\n\rround charges").starts_with("line 3: ")
+}
+
 test "the duty currency is given once" {
   expect mistake_in("") == "a line has to name the duty currency, as in 'duty in USD'"
   expect mistake_in("duty in USD\nduty in EUR") == "line 2: the duty currency is given twice"

@@ -21,8 +21,14 @@ pub fn rows<T: csv.Csv + Owned>(text: Str) -> List<Row<T>> {
       cells = reader.decode<T>(csv.RecordOptions { trim_cells: true })
       found.push(Row { line: reader.line, cells })
     }
+
+    // Decoding a row checks the headings. With none to decode, they may be a row that lacks them.
+    if found.is_empty() and not reader.names.all(name => name.is_empty()) {
+      check_headings(reader.names, csv.column_names<T>())
+    }
   } catch e {
     fail match e {
+      Mistake(mistake) => mistake
       csv.ParseError(bad) => Mistake { line: bad.line, message: "{bad.kind.message()}" }
       csv.RecordError(bad) => {
         hint = if bad.hint.is_empty() { "" } else { " ({bad.hint})" }
@@ -32,4 +38,10 @@ pub fn rows<T: csv.Csv + Owned>(text: Str) -> List<Row<T>> {
   }
 
   found
+}
+
+fn check_headings(headings: [Text], needed: [Text]) {
+  if needed.first_where(name => not headings.has(name)) is some(missing) {
+    fail Mistake { line: 1, message: "{missing}: there's no column with this name" }
+  }
 }

@@ -94,6 +94,33 @@ test "an invoice can't forge a line of the report, or reach the terminal" with s
   })
 }
 
+test "nor can a shipment's name, in the summary or on standard error" with scenarios {
+  with_example([], () => {
+    write_shipment("\"A\nTotal 0\u{1B}[2J\",2027-01-01,0,,", "")
+    result = run_command("job")
+    expect result.exit_code == 1 and result.stderr.lines().size == 1
+    expect result.stdout.lines().count(line => line.starts_with("Total")) == 1
+    expect not result.stdout.contains("\u{1B}") and not result.stderr.contains("\u{1B}")
+  })
+}
+
+test "the largest quantities and the last date are estimated exactly" with scenarios {
+  most = "9223372036854.775807"
+  with_example([], () => {
+    write_file("job/quotas.csv", "quota,balance,unit\nQ,{most},kg")
+    write_file("job/tariffs.csv", "code,percent,per_unit,unit,quota\nX,,2,kg,\nX,,1,kg,Q")
+    write_file("job/rules.txt", "duty in USD")
+    write_shipment(
+      "B,9999-12-31,0,,\nA,0001-01-01,0,,",
+      "B,ore,X,{most},kg,,1,USD\nA,ore,X,0.000001,kg,,1,USD",
+    )
+    result = run_command("job")
+    expect result.exit_code == 0
+    expect result.stdout.contains("9223372036854.775806 inside it, 0.000001 over")
+    expect result.stdout.contains(" 9223372036854.775809\n\nQuota")
+  })
+}
+
 test "a reader that goes away ends the tool with 141" with scenarios {
   with_example([], () => {
     process = start_command("job")

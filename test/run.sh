@@ -28,3 +28,12 @@ expect_text err 'no such file or folder'
 
 expect_exit 0 "$PROGRAM" --help
 expect_text out usage
+
+expect_exit 2 "$PROGRAM"
+expect_text err FOLDER
+
+# A report that was cut off mustn't pass for a whole one.
+if [ -w /dev/full ]; then
+  expect_exit 3 sh -c '"$0" "$1" > /dev/full' "$PROGRAM" "$here/../example"
+  expect_text err 'the report is incomplete'
+fi

@@ -115,6 +115,8 @@ pub fn Estimate.new(
 ) -> Estimate {
   proved require every _, quota in quotas { quota.draws.is_empty() }
   proved require tariff.match_quotas(tables.listings, quotas)
+  proved require tables.rates.duty_currency == tables.rules.currency
+  claim result.currency == tables.rates.duty_currency
 
   // Each shipment is there once, in order of date, and within a day in the order that it was given.
   claim keeps_ties(result.outcomes.map(pair => pair.0), old shipments, (a, b) => a.date < b.date)

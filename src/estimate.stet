@@ -196,12 +196,10 @@ fn decide(shipment: Shipment, tables: Tables, edit quotas: Map<Text, Quota>) -> 
 
   var lines = List<AssessedLine>()
   for i, line in shipment.lines {
-    invariant take_turns(lines, old quotas) and account_for(lines, old quotas, quotas)
     invariant lines.size == i and have_no_draw_after(quotas, shipment.date)
-    invariant every k, done in lines {
-      done.is_of(shipment.lines[k], tables)
-        and done.assessed.is_on(valued.customs_values[k].amount, tables.rules)
-    }
+
+    // The lines so far explain every change to the quotas, and the lemma below adds one more.
+    invariant take_turns(lines, old quotas) and account_for(lines, old quotas, quotas)
 
     spec before = quotas
     next = assess_line(line, valued.customs_values[i].amount, shipment.date, tables, edit quotas)

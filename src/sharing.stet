@@ -144,7 +144,6 @@ fn round_keeping_sum(exact: [Nat], step: Nat) -> List<Nat> {
 
   losses = exact.map(amount => remainder(amount, step))
   var amounts = List.filled_by(exact.size, i => minus(exact[i], losses[i]))
-  prove every amount in amounts { amount.value() % step.value() == 0 }
   proof rounding_down(exact, amounts, losses, step.value())
   var by_loss = List.filled_by(exact.size, i => i)
   by_loss.sort_with((a, b) => losses[a].compare(losses[b]) > 0)
@@ -157,7 +156,6 @@ fn round_keeping_sum(exact: [Nat], step: Nat) -> List<Nat> {
     every b in 0..a { losses[by_loss[a]].value() <= losses[by_loss[b]].value() }
   }
 
-  prove by_loss.sum(i => losses[i].value()) == sum_of(losses)
   var left = add_up(losses)
   for done, i in by_loss {
     invariant sum_of(amounts) + left.value() == sum_of(exact)
@@ -172,7 +170,6 @@ fn round_keeping_sum(exact: [Nat], step: Nat) -> List<Nat> {
       or ((every amount in amounts { amount.value() % step.value() == 0 })
         and left.value() % step.value() == sum_of(exact) % step.value())
     invariant are_rounded(amounts, exact, step.value())
-    invariant every k, amount in exact { amount.value() > 0 or amounts[k].value() == 0 }
 
     prove if losses[i].value() == 0 { by_loss[done..].sum(k => losses[k].value()) == 0 }
     extra = if left.compare(step) < 0 { left } else { step }

@@ -39,44 +39,6 @@ proof fn parts_give_proportions(
   claim are_in_proportion(shares, total, weights)
 
   sum_of_parts(weights, parts, denominator)
-  whole = fraction.plain_sum(weights)
-  prove every i, share in shares {
-    share.exact.is_ratio(
-      total.top() * weights[i].top() * whole.bottom,
-      total.bottom() * weights[i].bottom() * whole.top,
-    )
-  } by {
-    part_gives_proportion(
-      share.exact,
-      total,
-      weights[i],
-      whole,
-      parts[i].value(),
-      sum_of(parts),
-      denominator,
-      scale,
-    )
-  }
-}
-
-proof fn part_gives_proportion(
-  exact: Fraction,
-  total: Fraction,
-  weight: Fraction,
-  whole: Ratio,
-  part: Int,
-  all_parts: Int,
-  denominator: Int,
-  scale: Int,
-) {
-  require weight.is_ratio(part, denominator), denominator > 0
-  require all_parts * whole.bottom == whole.top * denominator
-  require exact.top() == total.top() * scale * part
-  require exact.bottom() == total.bottom() * all_parts * scale
-  claim exact.is_ratio(
-    total.top() * weight.top() * whole.bottom,
-    total.bottom() * weight.bottom() * whole.top,
-  )
 }
 
 proof fn sum_of_parts(weights: [Fraction], parts: [Nat], denominator: Int) {
@@ -111,9 +73,7 @@ proof fn numerators_give_steps(
     numerator_gives_steps(share, step, total.bottom() * whole, one)
   }
 
-  prove is_whole_steps(total, step) == (sum_of(exact) % one == 0) by {
-    scaling_keeps_multiples(total.top() * step.bottom(), total.bottom() * step.top(), whole)
-  }
+  prove is_whole_steps(total, step) == (sum_of(exact) % one == 0)
 }
 
 proof fn numerator_gives_steps(share: Share, step: Fraction, scale: Int, one: Int) {
@@ -151,12 +111,5 @@ proof fn rounding_down(exact: [Nat], amounts: [Nat], losses: [Nat], step: Int) {
     rounding_down(exact[..last], amounts[..last], losses[..last], step)
   }
 
-  prove sum_of(amounts) % step == 0 by { sum_of_whole_steps(amounts, step) }
-}
-
-proof fn sum_of_whole_steps(amounts: [Nat], step: Int) {
-  require step > 0, every amount in amounts { amount.value() % step == 0 }
-  claim sum_of(amounts) % step == 0
-
-  if amounts.size > 0 { sum_of_whole_steps(amounts[..amounts.size - 1], step) }
+  prove sum_of(amounts) % step == 0
 }

@@ -21,9 +21,10 @@
 - A rate is never carried past its last day, and there are no cross rates.
 - Tariffs and quotas have no dates, so a folder covers one tariff table and one quota period. A code has at most one quota.
 - Nothing is negative, so a discount has to be taken off its line's value. A line's quantity is above 0.
-- A quantity or a quota balance has at most 6 decimal places, and is at most about 9.2 trillion. Any other number may have 5,000 digits.
+- A quantity or a quota balance has at most 6 decimal places, and is at most about 9.2 trillion. It may be written with an exponent, as in 1e3. Any other number has to be plain digits, and may have 5,000 of them.
 - Freight by value goes by the goods' values in the duty currency, after any rounding of conversions.
 - A split line's value is divided in proportion to quantity, and its duty is rounded once, not for each part.
 - Money prints with at least 2 decimal places, and with all of its digits. If they never end, it prints 6 and then "…".
 - The report lists shipments in order of date, and numbers lines from 1 within each. Its total leaves out refused shipments, whose reasons also go to standard error.
+- A CSV file that's empty has no rows. One that isn't needs its headings, even with no rows below them.
 - Only the first mistake in the files is reported.

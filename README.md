@@ -67,24 +67,45 @@ what's left goes a step at a time to those that lost the most, or to the first o
 amount being shared isn't a whole number of steps, one share also carries the odd piece.
 
 ## What's proved, and what's only tested
+The proofs start from the shipments, tables and rules as they were read, and end at the finished
+estimate, before it's printed. They meet in the claims on `Estimate.new`, in src/estimate.stet.
+
 **Proved,** for every calculation that finishes:
-- A shipment's freight shares add up exactly to its freight in the duty currency.
-- The parts of a line add up exactly to its quantity and to its customs value.
-- A quota is never overdrawn. A draw on it gets all that it asks for, or else all that's left.
-- If a draw gets any of a quota, every draw with an earlier date got all that it asked for.
-- A shipment is estimated only if a rate covers its date for each foreign currency in it. A
-  conversion uses a rate that covers the date that it's given, the right way round.
-- A refused shipment changes no quota.
-- Before any rounding, a charge is exactly the percentage of the value, or the amount per unit times
-  the quantity.
-- Rounding an amount by a rule gives the multiple of the step that the mode calls for. With no rule,
-  the amount is unchanged.
+- Every shipment is taken once, in order of date, and within a day in the order that it was given.
+- Foreign money is converted at the one rate that covers the import date, the right way round.
+- A shipment's freight shares add up exactly to its freight in the duty currency. They go by the
+  lines' weights or values, as the shipment says. A customs value is the goods plus their share.
+- The parts of a line add up exactly to its quantity, and share its customs value by quantity, so
+  that they add up exactly to that too.
+- A share of either kind is exactly in proportion, or with a rule, less than one step away. It's
+  then a whole number of steps, but for the one that carries an odd piece. What weighs nothing gets
+  nothing.
+- A line pays its quota's tariff on as much as the lines before it have left, and its code's
+  ordinary tariff on the rest. It's counted in the same unit as the quota.
+- The quantities charged at a quota's tariff, and what's left of it, add up to its opening balance.
+  So it's never overdrawn, and a refused shipment takes none of it.
+- If an import gets any of a quota, no earlier one paid the ordinary tariff for want of that quota.
+- A charge is the percentage of the value, or the amount per unit times the quantity. A line's duty
+  is the sum of its charges, and a shipment's is the sum of its lines'.
+- Each of those amounts is rounded by the rule for its own stage, to the multiple of the step that
+  the mode calls for. With no rule, it's exact.
+- A shipment is estimated only if it has a rate for each foreign currency and a tariff for each
+  line. It's refused only with a reason, and what each reason says is lacking really is, so one
+  that has all it needs is never refused. If it has any lines, every missing rate is named.
 
-**Checked on every run:** draws reach a quota in order of date. The quota proofs rely on that.
+**Checked on every run:** adding fractions relies on a library's greatest common divisor, which
+isn't proved. Its answer is checked, and the program would stop rather than use a wrong one.
 
-**Only tested:** reading the files; that shares are in proportion, to within a step; that each step
-is given the right date, tariff, quota and rounding rule; adding up the duties; and the printed report.
-Every amount in the report is compared with a separate model on 1,000 generated folders.
+**Only tested:**
+- Reading the files: that each cell and rule ends up in the right place, and that none is lost.
+- Which shares get the steps that are left over.
+- The advice: the dates on either side of a missing rate, the quotas that a refusal warns of, and
+  the note that a line would pay less without its quota.
+- The printed report, its grand total and the exit code, and that the program doesn't crash.
+
+On 1,000 generated folders, the whole report, the standard error and the exit code are compared with
+those of a separate model, test/model.py. Those folders have no mistakes in their files, which are
+tested by examples.
 
 100,000 invoice lines take under 2 seconds with the example's rules. With no rounding at all they
 can take about 12 seconds and 400 MB, since the exact totals grow very long.

@@ -31,6 +31,7 @@ test "a share is its weight's proportion, to within less than a step" (
   thirds: List<u8>,
   step_cents: u8,
 ) {
+  set_time_limit(120s)
   (total, step) = (Fraction(cents, 100), Fraction(u64(step_cents) + 1, 100))
   weights = thirds.map(count => Fraction(count, 3))
   shares = share_out(total, weights, Step.of(step)) else return

@@ -128,3 +128,21 @@ test "a reader that goes away ends the tool with 141" with scenarios {
     expect process.wait_for_exit(1m) == 141
   })
 }
+
+test "a quantity or a balance that a spreadsheet has shortened is a mistake" with scenarios {
+  (file, column, contents) = each(
+    ("quotas.csv", "balance", "quota,balance,unit\nCHEESE,1.23457E+11,kg"),
+    (
+      "invoices.csv",
+      "quantity",
+      "shipment,item,code,quantity,unit,weight,value,currency\n"
+        + "KOBE-12,Pins,8211.92,1.23457E+11,each,,10,USD",
+    ),
+  )
+  with_example([], () => {
+    write_file("job/{file}", contents)
+    result = run_command("job")
+    expect result.exit_code == 2 and result.stdout == ""
+    expect result.stderr.starts_with("duty: {file}: line 2: {column}: must be a number")
+  })
+}

@@ -21,7 +21,7 @@
 - A rate is never carried past its last day, and there are no cross rates.
 - Tariffs and quotas have no dates, so a folder covers one tariff table and one quota period. A code has at most one quota.
 - Nothing is negative, so a discount has to be taken off its line's value. A line's quantity is above 0.
-- A quantity or a quota balance has at most 6 decimal places, and is at most about 9.2 trillion. It may be written with an exponent, as in 1e3. Any other number has to be plain digits, and may have 5,000 of them.
+- Every number has to be plain digits, with no sign or exponent, so a spreadsheet's shortened 1.23E+11 is a mistake. A quantity or a quota balance has at most 6 decimal places, and is at most about 9.2 trillion. Any other number may have 5,000 digits.
 - Freight by value goes by the goods' values in the duty currency, after any rounding of conversions.
 - A split line's value is divided in proportion to quantity, and its duty is rounded once, not for each part.
 - Money prints with at least 2 decimal places, and with all of its digits. If they never end, it prints 6 and then "…".

@@ -8,11 +8,15 @@ type Written = Decimal(6)
 pub type Quantity = distinct Int where it >= 0
 
 pub Quantity is Shown, FromText {
-  misfit = "must be a number from 0 to 9223372036854, with at most 6 decimal places"
+  misfit = "must be a number from 0 to 9223372036854, in plain digits with at most 6 decimal places"
 
   fn text(self) -> Text { Written.units(Int(self)).text().without_trailing_zeros() }
 
-  fn read(text: Str) -> Quantity? { Quantity.of((try Written.read(text)).units) }
+  fn read(text: Str) -> Quantity? {
+    // A Decimal would also take 1.23E+11, which is what a spreadsheet leaves of a long number.
+    if Fraction.read(text) is none { return none }
+    Quantity.of((try Written.read(text)).units)
+  }
 }
 
 pub fn Quantity.fraction(self) -> Fraction {

@@ -31,5 +31,6 @@ test "a quota has one balance, which is kept exactly or refused" {
   expect mistake_in("A,1,kg\nA,2,kg") == "line 3: quota A is listed twice"
   expect mistake_in("A,9223372036854,kg") == "no mistake"
   expect mistake_in("A,{each("-1", "0.0000001", "9223372036855", "")},kg")
-    == "line 2: balance: must be a number from 0 to 9223372036854, with at most 6 decimal places"
+    == "line 2: balance: must be a number from 0 to 9223372036854, "
+      + "in plain digits with at most 6 decimal places"
 }

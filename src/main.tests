@@ -76,6 +76,17 @@ test "a refusal warns of the quota that it left to later shipments" with scenari
   })
 }
 
+test "so does a refusal for a mistyped code, or for having no lines" with scenarios {
+  early_rows = each("A,Brie,0406.9,1000,kg,,10,USD\n", "")
+  with_example([], () => {
+    write_shipment(
+      "A,2027-01-01,0,,\nB,2027-01-02,0,,",
+      "{early_rows}B,Brie,0406.90,1000,kg,,10,USD",
+    )
+    expect run_command("job").stdout.contains("later shipments may pay more.\n\nShipment B")
+  })
+}
+
 test "a line is told when its quota costs it more" with scenarios {
   with_example([], () => {
     write_file("job/tariffs.csv", "code,percent,per_unit,unit,quota\nX,5,,,\nX,,1,kg,CHEESE")

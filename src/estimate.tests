@@ -1,3 +1,5 @@
+import ./working
+
 // Each kilogram is worth 1. Cheese and curd share a quota of 100 kg, inside which they pay 10% and
 // not 50%. Whey has a quota that costs more than it saves.
 fn estimate_of(shipment_rows: Str, lines: [(Str, Str, Int, Str)]) -> Estimate {
@@ -82,4 +84,48 @@ test "a quota that costs more than the ordinary tariff is drawn, and pointed out
   :assessed(assessment) = found.outcomes[0].1 else panic("it's assessed")
   expect assessment.lines.map(line => line.duty_without_quota.map(duty => "{duty}"))
     == ["0.5", none]
+}
+
+type Goods = cheese | curd | whey
+type Kilograms = Int where 1 <= it <= 120
+type Cargo = List<(Goods, Kilograms)> where 1 <= it.size <= 3
+
+// The ways to get a sound shipment refused.
+type Flaw = no_rate | no_weight | wrong_unit | first_code_mistyped | no_lines
+
+// Shipments A, B and C arrive in that order, and B may have a flaw.
+fn three_shipments(a: Cargo, b: Cargo, c: Cargo, flaw: Flaw?) -> Estimate {
+  var lines = List<(Str, Str, Int, Str)>()
+  for (goods, kilograms) in a { lines.push(("A", goods.name, kilograms, "USD")) }
+  for (goods, kilograms) in c { lines.push(("C", goods.name, kilograms, "USD")) }
+  for i, (goods, kilograms) in b {
+    code: Str = if flaw == :first_code_mistyped and i == 0 { "chese" } else { goods.name }
+    currency: Str = if flaw == :no_rate { "EUR" } else { "USD" }
+    if flaw != :no_lines { lines.push(("B", code, kilograms, currency)) }
+  }
+
+  if flaw == :wrong_unit { lines.push(("B", "milk", 1, "USD")) }
+  freight = if flaw == :no_weight { "1,USD,weight" } else { "0,," }
+  estimate_of("A,2027-01-01,0,,\nB,2027-01-02,{freight}\nC,2027-01-03,0,,", lines)
+}
+
+fn Estimate.printed(self, position: Size) -> Text {
+  (shipment, outcome) = @outcomes[position]
+  working.show(shipment, outcome)
+}
+
+test "whenever mending a refusal changes a later shipment, the report had warned of it" (
+  a: Cargo,
+  b: Cargo,
+  c: Cargo,
+) {
+  set_time_limit(120s)
+  mended = three_shipments(a, b, c, none)
+  for flaw in Flaw.all {
+    flawed = three_shipments(a, b, c, flaw)
+    expect flawed.refused_count() == 1
+    if flawed.printed(2) != mended.printed(2) {
+      expect flawed.printed(1).contains("later shipments may pay more")
+    }
+  }
 }

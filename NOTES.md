@@ -2,7 +2,7 @@
 
 ## Open questions about the spec
 - **Is freight dutiable?** The spec spreads freight over the lines but doesn't say why. Here a line's share is added to its value before the percentage is charged. Where freight isn't dutiable, give it as 0.
-- **Does a refused shipment keep its place in a quota?** Here it draws nothing, since it can't be filed as it stands. Mending it may raise the duty on later shipments, so the report warns of that.
+- **Does a refused shipment keep its place in a quota?** Here it draws nothing, since it can't be filed as it stands. Mending it may raise the duty on later shipments, so the report warns of that under the refusal, but not under the later shipments.
 - **Who gets a quota among imports of the same day?** Here it's the shipment that's listed first, and within a shipment the line that's listed first. It isn't shared pro rata.
 - **What if a quota's tariff isn't the lower one for some line,** as when a percentage meets an amount per unit? Here the quota is still drawn, and the report says that the ordinary tariff would charge less.
 
@@ -10,7 +10,7 @@
 1. The freight shares of a shipment add back exactly to its freight.
 2. The two parts of a split line add back exactly to the line, in quantity and in value.
 3. A quota is never overdrawn.
-4. A later import gets none of a quota until every earlier one has had all that it asked for.
+4. A later import gets none of a quota until every earlier one that isn't refused has had all that it asked for.
 5. Money is converted only at a rate that covers the import date. If there's none, the shipment is refused, and I'm told why.
 6. Nothing is rounded unless my rules say so, and then only to the step and in the way that they say.
 7. A line's duty is the percentage of its value plus the amount per unit times its quantity, and the printed arithmetic is the arithmetic that was used.
@@ -26,5 +26,6 @@
 - A split line's value is divided in proportion to quantity, and its duty is rounded once, not for each part.
 - Money prints with at least 2 decimal places, and with all of its digits. If they never end, it prints 6 and then "…".
 - The report lists shipments in order of date, and numbers lines from 1 within each. Its total leaves out refused shipments, whose reasons also go to standard error.
+- A refusal names the quotas that its codes come under, if they have anything left. With an unknown code or no lines, it also warns that it may need any other quota that has.
 - A CSV file that's empty has no rows. One that isn't needs its headings, even with no rows below them.
 - Only the first mistake in the files is reported.

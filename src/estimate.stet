@@ -27,8 +27,11 @@ pub data AssessedLine { assessed: LineDuty, quota_use: QuotaUse?, duty_without_q
 
 pub data Assessment { valuation: Valuation, lines: List<AssessedLine>, duty: Figure }
 
-// A refusal names the quotas that the shipment would have drawn on, and that had something left.
-pub type Outcome = assessed(Assessment) | refused(reasons: List<Reason>, quotas: List<Text>)
+// The quotas that a refused shipment would have drawn on, and that had something left. If some of
+// its goods are unknown, it may need others.
+pub data QuotasAtStake { names: List<Text>, may_need_others: Bool }
+
+pub type Outcome = assessed(Assessment) | refused(reasons: List<Reason>, quotas: QuotasAtStake)
 
 pub data Estimate { currency: Text, outcomes: List<(Shipment, Outcome)>, quotas: Map<Text, Quota> }
 
@@ -187,11 +190,11 @@ fn decide(shipment: Shipment, tables: Tables, edit quotas: Map<Text, Quota>) -> 
 
   reasons = tariff_problems(shipment.lines, tables.listings)
   valued = valuation.value(shipment, tables.rates, tables.rules) catch refused {
-    return :refused(refused.reasons + reasons, open_quotas(shipment, tables, quotas))
+    return :refused(refused.reasons + reasons, quotas_at_stake(shipment, tables, quotas))
   }
 
   if not reasons.is_empty() {
-    return :refused(reasons, open_quotas(shipment, tables, quotas))
+    return :refused(reasons, quotas_at_stake(shipment, tables, quotas))
   }
 
   var lines = List<AssessedLine>()
@@ -230,14 +233,17 @@ fn tariff_problems(lines: [Line], listings: Map<Text, Listing>) -> List<Reason> 
   reasons
 }
 
-fn open_quotas(shipment: Shipment, tables: Tables, quotas: Map<Text, Quota>) -> List<Text> {
+fn quotas_at_stake(shipment: Shipment, tables: Tables, quotas: Map<Text, Quota>) -> QuotasAtStake {
   var names = List<Text>()
   for line in shipment.lines {
     lower = tables.listings.get(line.code)?.in_quota else continue
     if quotas[lower.quota].remaining > 0 { names.push_unique(lower.quota) }
   }
 
-  names
+  has_unknown_goods =
+    shipment.lines.is_empty() or shipment.lines.any(line => not tables.listings.has(line.code))
+  has_other_quota = quotas.any((name, quota) => quota.remaining > 0 and not names.has(name))
+  QuotasAtStake { names, may_need_others: has_unknown_goods and has_other_quota }
 }
 
 fn assess_line(

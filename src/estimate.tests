@@ -74,8 +74,9 @@ test "a refused shipment has all its reasons given, and draws no quota" {
       + " & line 3 has the code jam, which isn't in the tariff table"
       + "; B 10; C line 2 has the code jam, which isn't in the tariff table"
   expect found.refused_count() == 2
-  expect found.outcomes[0].1 is :refused(_, quotas) and quotas == ["DAIRY"]
-  expect found.outcomes[2].1 is :refused(_, later) and later.is_empty()
+  expect found.outcomes[0].1 is :refused(_, quotas)
+    and quotas == QuotasAtStake { names: ["DAIRY"], may_need_others: true }
+  expect found.outcomes[2].1 is :refused(_, later) and later.names.is_empty()
 }
 
 test "a quota that costs more than the ordinary tariff is drawn, and pointed out" {

@@ -31,9 +31,15 @@ pub fn show(shipment: Shipment, outcome: Outcome) -> Text {
     :assessed(assessment) => page.add_assessment(shipment, assessment)
     :refused(reasons, quotas) => {
       for reason in reasons { page.line("  REFUSED: {reason}") }
-      for quota in quotas {
+      for quota in quotas.names {
         page.line(
           "  It has drawn nothing from quota {quota}. Once it does, later shipments may pay more."
+        )
+      }
+
+      if quotas.may_need_others {
+        page.line(
+          "  Not all of its goods are known. If they need a quota, later shipments may pay more."
         )
       }
     }

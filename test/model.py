@@ -275,10 +275,15 @@ class Model:
     def refuse(self, shipment, lines, reasons):
         self.report += [f"  REFUSED: {reason}" for reason in reasons]
         self.errors += [f"duty: {shipment.shipment} is refused: {reason}" for reason in reasons]
-        for quota in dict.fromkeys(quota for line in lines for quota in self.tariffs(line.code)):
+        named = dict.fromkeys(quota for line in lines for quota in self.tariffs(line.code))
+        for quota in named:
             if self.left.get(quota):
                 self.report.append(f"  It has drawn nothing from quota {quota}. "
                                    "Once it does, later shipments may pay more.")
+        is_known = lines and all(self.tariffs(line.code) for line in lines)
+        if not is_known and any(left for quota, left in self.left.items() if quota not in named):
+            self.report.append("  Not all of its goods are known. "
+                               "If they need a quota, later shipments may pay more.")
 
     def run(self):
         """Returns the lines of the report and of standard error, and the exit code."""
@@ -324,7 +329,8 @@ NEEDED = dict.fromkeys(["REFUSED", "Value inside", "Freight share", "Note  ", "R
 NEEDED |= dict.fromkeys([
     "no invoice lines", "none for any date", ": the next one", ", and the next one",
     "has no weight", "weight is 0", "value is 0", "has the code", "is counted in l",
-    "drawn nothing", " 0 inside it", "rounded to add back", *(f"({mode} to" for mode in MODES),
+    "drawn nothing", "goods are known", " 0 inside it", "rounded to add back",
+    *(f"({mode} to" for mode in MODES),
 ], 3)
 
 os.mkdir("job")

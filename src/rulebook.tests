@@ -21,6 +21,11 @@ test "a comment ends with its line, however that ends" {
   expect mistake_in("duty in USD\r\n\rround charges").starts_with("line 3: ")
 }
 
+test "a word processor's soft line break ends a comment too" {
+  rules = read("duty in USD\n# Whole dollars\u{2028}round line duty to 1 up")
+  expect rules.roundings.keys() == [:line_duty]
+}
+
 test "the duty currency is given once" {
   expect mistake_in("") == "a line has to name the duty currency, as in 'duty in USD'"
   expect mistake_in("duty in USD\nduty in EUR") == "line 2: the duty currency is given twice"

@@ -52,3 +52,35 @@ test "nothing has two rules" {
   expect mistake_in("round split values to 1\nround split values to 1")
     == "line 2: there's already a rule for split values"
 }
+
+// Every way that Unicode has to end a line.
+table Break | characters: Str {
+  lf        | "\n"
+  cr_lf     | "\r\n"
+  cr        | "\r"
+  vertical  | "\u{B}"
+  form_feed | "\u{C}"
+  next_line | "\u{85}"
+  line      | "\u{2028}"
+  paragraph | "\u{2029}"
+}
+
+test "no rule is lost, and no line miscounted, however the lines are ended and commented" (
+  endings: [(Bool, Break); 4],
+) {
+  lines = [
+    "round charges to 1 up",
+    "duty in USD",
+    "round split values to 5",
+    "round line duty to 2 down",
+  ]
+  var text = ""
+  for i, (has_comment, ending) in endings {
+    text.add("{lines[i]}{if has_comment { " # ours" } else { "" }}{ending.characters}")
+  }
+
+  expect mistake_in("{text}rund").starts_with("line 5: ")
+  rules = read(text)
+  expect rules.currency == "USD" and rules.share_steps.keys() == [:split_values]
+  expect rules.roundings.keys() == [:charges, :line_duty]
+}

@@ -28,11 +28,15 @@ pub data Rules {
   share_steps: Map<Sharing, Step> = Map(),
 }
 
+// Unicode's line endings, apart from LF. CR LF comes before CR, so that it counts as one.
+const other_line_endings: [Str] = ["\r\n", "\r", "\u{B}", "\u{C}", "\u{85}", "\u{2028}", "\u{2029}"]
+
 pub fn read(text: Str) -> Rules {
   var rules = Rules { currency: "" }
 
-  // A lone CR ends a line too, or else a comment would swallow the rules that follow it.
-  plain = text.trim_prefix("\u{FEFF}").replace("\r\n", "\n").replace("\r", "\n")
+  // Whatever can end a line has to, or else a comment would swallow the rules that follow it.
+  var plain: Text = text.trim_prefix("\u{FEFF}")
+  for ending in other_line_endings { plain = plain.replace(ending, "\n") }
   for index, line in plain.lines() {
     words = line.cut('#').0.words().list()
     rules.add(words) catch Unclear(e) { fail Mistake { line: index + 1, message: e.message } }

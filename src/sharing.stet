@@ -10,14 +10,18 @@ import ./rounding { Step }
 pub data Share { exact: Fraction, amount: Fraction }
 
 // Whether these are the shares of `total`. They add back to it, and each is its weight's
-// proportion: exactly if there's no step, and otherwise to within less than one.
+// proportion: exactly if there's no step, and otherwise to within less than one. What weighs
+// nothing gets nothing, not even what's left over.
 pub spec fn are_shares(shares: [Share], total: Fraction, weights: [Fraction], step: Step?) -> Bool {
   opaque
 
-  are_in_proportion(shares, total, weights) and adds_back(shares, total) and match step {
-    none => every share in shares { share.amount == share.exact }
-    some(size) => are_in_steps(shares, total, size)
-  }
+  are_in_proportion(shares, total, weights)
+    and adds_back(shares, total)
+    and (every i, weight in weights { weight.top() > 0 or shares[i].amount.top() == 0 })
+    and match step {
+      none => every share in shares { share.amount == share.exact }
+      some(size) => are_in_steps(shares, total, size)
+    }
 }
 
 // Whether the shares' amounts have one denominator, and add up to exactly `total`.
@@ -63,11 +67,6 @@ pub fn share_out(total: Fraction, weights: [Fraction], step: Step?) -> List<Shar
   claim (result is not none) == weights.any(weight => weight.top() > 0)
   claim if result is some(shares) { shares.size == weights.size and adds_back(shares, total) }
   claim if result is some(shares) { are_shares(shares, total, weights, step) }
-
-  // What weighs nothing is never handed what's left over.
-  claim if result is some(shares) {
-    every i, weight in weights { weight.top() > 0 or shares[i].amount.top() == 0 }
-  }
 
   scaled = fraction.over_one_denominator(weights)
   parts = scaled.numerators

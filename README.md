@@ -89,9 +89,9 @@ estimate, before it's printed. They meet in the claims on `Estimate.new`, in src
   is the sum of its charges, and a shipment's is the sum of its lines'.
 - Each of those amounts is rounded by the rule for its own stage, to the multiple of the step that
   the mode calls for. With no rule, it's exact.
-- A shipment is estimated only if it has a rate for each foreign currency and a tariff for each
-  line. It's refused only with a reason, and what each reason says is lacking really is, so one
-  that has all it needs is never refused. If it has any lines, every missing rate is named.
+- A shipment is estimated only if it has invoice lines, a tariff for each, and a rate for each
+  foreign currency. It's refused only with a reason, and what each reason says is lacking really is,
+  so one that has all it needs is never refused. If it has any lines, every missing rate is named.
 
 **Checked on every run:** adding fractions relies on a library's greatest common divisor, which
 isn't proved. Its answer is checked, and the program would stop rather than use a wrong one.

@@ -26,10 +26,12 @@ pub spec fn has_rates(shipment: Shipment, rates: Rates) -> Bool {
 
 // Whether this is the shipment's valuation: all money is converted at the import date's rate, each
 // customs value is the goods plus their share of the freight, and each has its own rounding rule.
+// A shipment with no lines has none, since its invoice is missing rather than worth nothing.
 pub spec fn Valuation.is_of(self, shipment: Shipment, rates: Rates, rules: Rules) -> Bool {
   opaque
 
-  @goods.size == shipment.lines.size
+  not shipment.lines.is_empty()
+    and @goods.size == shipment.lines.size
     and @customs_values.size == shipment.lines.size
     and (every i, line in shipment.lines {
       is_conversion(@goods[i], line.goods, shipment, rates, rules)

@@ -35,6 +35,7 @@ is counted in another unit than its tariff or quota, or if there's nothing to sp
 ## The folder
 Start from a copy of [example/](example). No file is ever changed, so put all the shipments that
 compete for a quota in one folder. You can leave out rates.csv and quotas.csv if nothing needs them.
+Only that folder is read, so a file in it can't be a link to one outside.
 
 The CSV files are UTF-8, with commas and a row of headings. Each needs all of its columns, in any
 order, and may have others. Write dates as 2027-01-31, and numbers as 1234.56.
@@ -108,4 +109,4 @@ those of a separate model, test/model.py. Those folders have no mistakes in thei
 tested by examples.
 
 100,000 invoice lines take under 2 seconds with the example's rules. With no rounding at all they
-can take about 12 seconds and 400 MB, since the exact totals grow very long.
+can take about 25 seconds and 500 MB, since the exact totals grow very long.

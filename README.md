@@ -48,6 +48,12 @@ order, and may have others. Write dates as 2027-01-31, and numbers as 1234.56.
 | rates.csv | `first_day`, `last_day`, `base`, `quote`, `rate` | 1 `base` is worth `rate` of `quote`, on both days and between them. Either one has to be the duty currency. A currency's rates may leave gaps, but may not overlap. |
 | quotas.csv | `quota`, `balance`, `unit` | `balance` is what's left before the earliest shipment. |
 
+**Two typing slips are valid CSV, and are read as they stand, with no warning:**
+- Don't use ditto marks ("). Two of them in a column make one quoted cell, so two invoice lines
+  become one, and the duty on one of them is lost.
+- Don't use a decimal comma. A rate that's typed as 1,1 is read as 1, if the row leaves room for the
+  rest in a spare column.
+
 ## Rounding
 rules.txt names the duty currency, and says where to round. **An amount that has no rule stays
 exact,** even if it's a third. Only the first of these lines is required, and `#` starts a comment.

@@ -2,6 +2,8 @@
 import time { Date }
 import ./sheet { Row }
 
+pub const columns: [Str] = ["first_day", "last_day"]
+
 // Both days are included, and none means no limit.
 pub data Days { first: Date?, last: Date? } where not is_before(last, first)
 

@@ -6,6 +6,7 @@ import time { Date }
 import ./exchange { Rates }
 import ./fraction { Fraction }
 import ./line_duty { LineDuty, Portion }
+import ./listing { Listing, Scope }
 import ./quantity { Quantity }
 import ./quota { Draw, Quota }
 import ./refusal { Reason, Refused }
@@ -13,7 +14,7 @@ import ./rounding { Figure }
 import ./rulebook { Rules }
 import ./sharing
 import ./shipment { Line, Shipment }
-import ./tariff { Charges, Listing, Tariff }
+import ./tariff { Charges, Tariff }
 import ./valuation { Valuation }
 
 // What doesn't change from one shipment to the next.
@@ -22,8 +23,17 @@ pub data Tables { rules: Rules, rates: Rates, listings: Map<Text, Listing> }
 // What a line got of its quota. `available` is what was left just before.
 pub data QuotaUse { quota: Text, available: Quantity, draw: Draw }
 
-// `duty_without_quota` is only given where it's less, and so the quota was no help.
-pub data AssessedLine { assessed: LineDuty, quota_use: QuotaUse?, duty_without_quota: Fraction? }
+// What the tariff rows that were chosen for a line are for.
+pub data Scopes { ordinary: Scope, in_quota: Scope? }
+
+// `scopes` is only given where some row of the code has one. `duty_without_quota` is only given
+// where it's less, and so the quota was no help.
+pub data AssessedLine {
+  assessed: LineDuty,
+  scopes: Scopes?,
+  quota_use: QuotaUse?,
+  duty_without_quota: Fraction?,
+}
 
 pub data Assessment { valuation: Valuation, lines: List<AssessedLine>, duty: Figure }
 
@@ -41,26 +51,38 @@ spec fn Outcome.is_of(self, shipment: Shipment, tables: Tables) -> Bool {
 
   match self {
     :assessed(found) => valuation.has_rates(shipment, tables.rates)
-      and (every line in shipment.lines { has_tariff(line, tables.listings) })
+      and (every line in shipment.lines { has_tariff(line, shipment.date, tables.listings) })
       and found.is_of(shipment, tables)
     :refused(reasons, _) => not reasons.is_empty()
       and (shipment.lines.is_empty()
         or valuation.name_missing_rates(reasons, shipment, tables.rates))
       and every reason in reasons {
         valuation.is_obstacle(reason, shipment, tables.rates, tables.rules)
-          or is_tariff_problem(reason, shipment.lines, tables.listings)
+          or is_tariff_problem(reason, shipment, tables.listings)
       }
   }
 }
 
-spec fn has_tariff(line: Line, listings: Map<Text, Listing>) -> Bool {
-  listings.get(line.code) is some(listing) and (listing.unit is none or listing.unit == line.unit)
+spec fn has_tariff(line: Line, date: Date, listings: Map<Text, Listing>) -> Bool {
+  listings.get(line.code) is some(listed)
+    and listed.choose(date) is not none
+    and (listed.unit is none or listed.unit == line.unit)
 }
 
-spec fn is_tariff_problem(reason: Reason, lines: [Line], listings: Map<Text, Listing>) -> Bool {
+spec fn is_tariff_problem(
+  reason: Reason,
+  shipment: Shipment,
+  listings: Map<Text, Listing>,
+) -> Bool {
+  lines = shipment.lines
   match reason {
     :no_tariff(number, code) =>
       lines.get(number - 1) is some(line) and line.code == code and not listings.has(code)
+    :no_row(number, code, date) => lines.get(number - 1) is some(line)
+      and line.code == code
+      and date == shipment.date
+      and listings.get(code) is some(listed)
+      and listed.choose(date) is none
     :wrong_unit(number, unit, needed) => lines.get(number - 1) is some(line)
       and line.unit == unit
       and unit != needed
@@ -77,22 +99,23 @@ spec fn Assessment.is_of(self, shipment: Shipment, tables: Tables) -> Bool {
     and @lines.size == shipment.lines.size
     and @valuation.customs_values.size == shipment.lines.size
     and (every i, line in shipment.lines {
-      @lines[i].is_of(line, tables)
+      @lines[i].is_of(line, shipment.date, tables)
         and @lines[i].assessed.is_on(@valuation.customs_values[i].amount, tables.rules)
     })
     and @duty.exact.is_sum_of(@lines.map(line => line.assessed.duty.amount))
     and @duty.follows(tables.rules.roundings.get(:shipment_duty))
 }
 
-// Whether the line is charged by its own code's listing: at the quota's tariff on as much as the
+// Whether the line is charged by the rows chosen for it: at the quota's tariff on as much as the
 // quota had left, and at the ordinary tariff on the rest.
-spec fn AssessedLine.is_of(self, line: Line, tables: Tables) -> Bool {
+spec fn AssessedLine.is_of(self, line: Line, date: Date, tables: Tables) -> Bool {
   opaque
 
-  listing = tables.listings.get(line.code) else return false
+  choice = tables.listings.get(line.code)?.choose(date) else return false
+  ordinary = choice.ordinary.terms
   parts = @assessed.charges
-  lower = listing.in_quota
-    else return @quota_use is none and is_charged(parts, listing.ordinary, Int(line.quantity))
+  lower = choice.in_quota?.terms
+    else return @quota_use is none and is_charged(parts, ordinary, Int(line.quantity))
   used = @quota_use else return false
   inside = min(Int(line.quantity), Int(used.available))
   over = Int(line.quantity) - inside
@@ -102,7 +125,7 @@ spec fn AssessedLine.is_of(self, line: Line, tables: Tables) -> Bool {
     and Int(used.draw.over) == over
     and first_over <= parts.size
     and is_charged(parts[..first_over], lower.tariff, inside)
-    and is_charged(parts[first_over..], listing.ordinary, over)
+    and is_charged(parts[first_over..], ordinary, over)
 }
 
 // Whether `parts` is one part with this tariff and quantity, or is empty if the quantity is 0.
@@ -117,7 +140,7 @@ pub fn Estimate.new(
   take quotas: Map<Text, Quota>,
 ) -> Estimate {
   proved require every _, quota in quotas { quota.draws.is_empty() }
-  proved require tariff.match_quotas(tables.listings, quotas)
+  proved require listing.match_quotas(tables.listings, quotas)
   proved require tables.rates.duty_currency == tables.rules.currency
   claim result.currency == tables.rates.duty_currency
 
@@ -188,7 +211,7 @@ fn decide(shipment: Shipment, tables: Tables, edit quotas: Map<Text, Quota>) -> 
   claim if result is :refused(_, _) { identical(quotas, old quotas) }
   claim result.is_of(shipment, tables)
 
-  reasons = tariff_problems(shipment.lines, tables.listings)
+  reasons = tariff_problems(shipment, tables.listings)
   valued = valuation.value(shipment, tables.rates, tables.rules) catch refused {
     return :refused(refused.reasons + reasons, quotas_at_stake(shipment, tables, quotas))
   }
@@ -215,17 +238,24 @@ fn decide(shipment: Shipment, tables: Tables, edit quotas: Map<Text, Quota>) -> 
   :assessed(Assessment { valuation: valued, lines, duty })
 }
 
-fn tariff_problems(lines: [Line], listings: Map<Text, Listing>) -> List<Reason> {
-  claim every reason in result { is_tariff_problem(reason, lines, listings) }
+fn tariff_problems(shipment: Shipment, listings: Map<Text, Listing>) -> List<Reason> {
+  claim every reason in result { is_tariff_problem(reason, shipment, listings) }
   claim if result.is_empty() {
-    every line in lines { has_tariff(line, listings) }
+    every line in shipment.lines { has_tariff(line, shipment.date, listings) }
   }
 
   var reasons = List<Reason>()
-  for i, line in lines {
-    if listings.get(line.code) is not some(listing) {
+  for i, line in shipment.lines {
+    listed = listings.get(line.code) else {
       reasons.push(:no_tariff(i + 1, line.code))
-    } else if listing.unit is some(unit) and unit != line.unit {
+      continue
+    }
+
+    if listed.choose(shipment.date) is none {
+      reasons.push(:no_row(i + 1, line.code, shipment.date))
+    }
+
+    if listed.unit is some(unit) and unit != line.unit {
       reasons.push(:wrong_unit(i + 1, line.unit, unit))
     }
   }
@@ -234,14 +264,17 @@ fn tariff_problems(lines: [Line], listings: Map<Text, Listing>) -> List<Reason> 
 }
 
 fn quotas_at_stake(shipment: Shipment, tables: Tables, quotas: Map<Text, Quota>) -> QuotasAtStake {
-  var names = List<Text>()
+  var names = List<Text>(), has_unknown_goods = shipment.lines.is_empty()
   for line in shipment.lines {
-    lower = tables.listings.get(line.code)?.in_quota else continue
+    choice = tables.listings.get(line.code)?.choose(shipment.date) else {
+      has_unknown_goods = true
+      continue
+    }
+
+    lower = choice.in_quota?.terms else continue
     if quotas[lower.quota].remaining > 0 { names.push_unique(lower.quota) }
   }
 
-  has_unknown_goods =
-    shipment.lines.is_empty() or shipment.lines.any(line => not tables.listings.has(line.code))
   has_other_quota = quotas.any((name, quota) => quota.remaining > 0 and not names.has(name))
   QuotasAtStake { names, may_need_others: has_unknown_goods and has_other_quota }
 }
@@ -261,22 +294,34 @@ fn assess_line(
   // However the line is split, all of it is charged, and none of it twice.
   claim result.assessed.charges.sum(part => Int(part.quantity)) == Int(line.quantity)
   claim sharing.adds_back(result.assessed.values, value)
-  claim result.is_of(line, tables) and result.assessed.is_on(value, tables.rules)
+  claim result.is_of(line, date, tables) and result.assessed.is_on(value, tables.rules)
 
-  listing = tables.listings[line.code]
-  whole = Portion { tariff: listing.ordinary, quantity: line.quantity }
+  listed = tables.listings[line.code]
+  choice = listed.choose(date) else panic("a line that has no tariff is refused")
+  scopes: Scopes? = if listed.has_scopes() {
+    Scopes { ordinary: choice.ordinary.scope, in_quota: choice.in_quota?.scope }
+  } else {
+    none
+  }
+
+  whole = Portion { tariff: choice.ordinary.terms, quantity: line.quantity }
   ordinary = line_duty.assess([whole], value, tables.rules)
-  lower = listing.in_quota
-    else return AssessedLine { assessed: ordinary, quota_use: none, duty_without_quota: none }
+  lower = choice.in_quota?.terms else return AssessedLine {
+    assessed: ordinary,
+    scopes,
+    quota_use: none,
+    duty_without_quota: none,
+  }
 
   edit balance = quotas[lower.quota]
   available = balance.remaining
   draw = balance.draw(date, line.quantity)
   assessed =
-    line_duty.assess(line_duty.split(draw, lower.tariff, listing.ordinary), value, tables.rules)
+    line_duty.assess(line_duty.split(draw, lower.tariff, whole.tariff), value, tables.rules)
   is_dearer = assessed.duty.amount.compare(ordinary.duty.amount) > 0
   AssessedLine {
     assessed,
+    scopes,
     quota_use: QuotaUse { quota: lower.quota, available, draw },
     duty_without_quota: if is_dearer { ordinary.duty.amount } else { none },
   }

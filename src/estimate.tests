@@ -4,7 +4,7 @@ import ./working
 // not 50%. Whey has a quota that costs more than it saves.
 fn estimate_of(shipment_rows: Str, lines: [(Str, Str, Int, Str)]) -> Estimate {
   quotas = quota.read("quota,balance,unit\nDAIRY,100,kg\nWHEY,100,kg")
-  listings = tariff.read(
+  listings = listing.read(
     """
       code,percent,per_unit,unit,quota
       cheese,50,,,

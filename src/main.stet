@@ -7,12 +7,12 @@ import io
 import system
 import ./estimate { Estimate, Tables }
 import ./exchange
+import ./listing
 import ./mistake { Mistake }
 import ./quota
 import ./report
 import ./rulebook
 import ./shipment
-import ./tariff
 
 // Estimates the import duty on shipments, and shows the arithmetic.
 //
@@ -48,7 +48,7 @@ fn estimate_folder(folder: Path) -> Estimate {
   rules = parse_file(folder, :rules, text => rulebook.read(text))
   rates = parse_file(folder, :rates, text => exchange.read(text, rules.currency))
   quotas = parse_file(folder, :quotas, text => quota.read(text))
-  listings = parse_file(folder, :tariffs, text => tariff.read(text, quotas))
+  listings = parse_file(folder, :tariffs, text => listing.read(text, quotas))
   var shipments = parse_file(folder, :shipments, text => shipment.read(text))
   parse_file(folder, :invoices, text => shipment.add_invoices(edit shipments, text))
   Estimate(shipments.values(), Tables { rules, rates, listings }, quotas)

@@ -1,5 +1,5 @@
 // These tests run the real main on a simulated machine, whose folder `job` starts as the example.
-import server/scenarios { CommandResult, run_command, start_command, write_file }
+import server/scenarios { CommandResult, read_file, run_command, start_command, write_file }
 
 const example: [(Str, [u8])] = embed "../example/"
 const example_report: Str = embed "../test/example.out"
@@ -29,6 +29,22 @@ test "the example is estimated, apart from the shipment that has no rate" with s
     expect run_command("job")
       == CommandResult { exit_code: 1, stdout: example_report, stderr: refusal }
   })
+}
+
+// Runs a folder from test/cases, and checks the report against the one that's kept in it.
+fn check_case(files: [(Str, [u8])], exit_code: u8 = 0) {
+  scenarios.run(main, autostart: false, () => {
+    for (name, contents) in files { write_file("job/{name}", contents) }
+
+    result = run_command("job")
+    expect result.stdout == read_file("job/report.out") and result.exit_code == exit_code
+  })
+}
+
+const dated_tariffs: [(Str, [u8])] = embed "../test/cases/dated_tariffs/"
+
+test "a line is charged by the row that covers its import date" with scenarios {
+  check_case(dated_tariffs)
 }
 
 test "rates and quotas can be left out when nothing needs them" with scenarios {
@@ -155,5 +171,19 @@ test "a quantity or a balance that a spreadsheet has shortened is a mistake" wit
     result = run_command("job")
     expect result.exit_code == 2 and result.stdout == ""
     expect result.stderr.starts_with("duty: {file}: line 2: {column}: must be a number")
+  })
+}
+
+test "a misspelled day column can't lift a tariff's limit" with scenarios {
+  with_example([], () => {
+    write_file(
+      "job/tariffs.csv",
+      "code,percent,per_unit,unit,quota,first_day,last day\n0406.90,10,,,,2026-01-01,2026-12-31\n",
+    )
+    expect run_command("job") == CommandResult {
+      exit_code: 2,
+      stderr: "duty: tariffs.csv: line 2: last_day: there's no column with this name "
+        + "(no field matches 'last day')\n",
+    }
   })
 }

@@ -10,21 +10,27 @@ pub data Row<T> { line: Int, cells: T }
 pub fn Row.mistake(self, message: Str) -> Mistake { Mistake { line: @line, message } }
 
 // Every field of T needs a column, even an optional one, so that a misspelled heading can't drop a
-// charge. Other columns are ignored, and so are the empty rows that spreadsheets leave.
-pub fn rows<T: csv.Csv + Owned>(text: Str) -> List<Row<T>> {
+// charge. But each group of columns in `optional` may be left out as a whole, and is then blank.
+// Other columns are ignored, and so are the empty rows that spreadsheets leave.
+pub fn rows<T: csv.Csv + Owned>(text: Str, optional: [[Str]] = []) -> List<Row<T>> {
   var found = List<Row<T>>()
   {
     var reader = csv.named_reader(text, ',')
     reader.rename_columns(name => name.trim().lower_ascii())
+    var left_out = List<Str>()
+    for group in optional {
+      if not group.any(name => reader.names.has(name)) { left_out.extend(group) }
+    }
+
     while reader.next() {
       if reader.row.all(cell => cell.is_blank()) { continue }
-      cells = reader.decode<T>(csv.RecordOptions { trim_cells: true })
+      cells = reader.decode<T>(csv.RecordOptions { trim_cells: true, allow_missing: left_out })
       found.push(Row { line: reader.line, cells })
     }
 
     // Decoding a row checks the headings. With none to decode, they may be a row that lacks them.
     if found.is_empty() and not reader.names.all(name => name.is_empty()) {
-      check_headings(reader.names, csv.column_names<T>())
+      check_headings(reader.names, csv.column_names<T>().filter(name => not left_out.has(name)))
     }
   } catch e {
     fail match e {

@@ -1,18 +1,10 @@
-// The tariff table, and what a tariff charges.
-import csv
+// What a tariff charges.
 import ./fraction { Fraction }
 import ./quantity { Quantity }
-import ./quota { Quota }
 import ./rounding { Figure, Rounding }
-import ./sheet { Name, Row }
 
 // A compound tariff has both parts. `per_unit` is in the duty currency.
 pub data Tariff { percent: Fraction?, per_unit: Fraction? }
-
-pub data QuotaTariff { quota: Text, tariff: Tariff }
-
-// All that the table says of one code. `unit` is none if any unit of quantity will do.
-pub data Listing { ordinary: Tariff, in_quota: QuotaTariff?, unit: Text? }
 
 // What a tariff charges on a line, or on one part of a split line.
 pub data Charges {
@@ -76,62 +68,4 @@ pub fn Charges.amounts(self) -> List<Fraction> {
   claim result == @due()
 
   [@on_value, @on_quantity].filter_map(charge => charge?.amount)
-}
-
-// A row that names a quota has the code's tariff inside that quota.
-data Entry { code: Name, percent: Fraction?, per_unit: Fraction?, unit: Text?, quota: Text? }
-
-Entry is csv.Csv
-
-// Whether each quota that a listing names has a balance, in the unit that the listing demands of a
-// line. So litres can't be drawn from a quota of kilograms.
-pub spec fn match_quotas(listings: Map<Text, Listing>, quotas: Map<Text, Quota>) -> Bool {
-  every _, listing in listings {
-    if listing.in_quota is some(lower) {
-      quotas.get(lower.quota) is some(quota) and listing.unit == quota.unit
-    }
-  }
-}
-
-// Returns the listings by code.
-pub fn read(text: Str, quotas: Map<Text, Quota>) -> Map<Text, Listing> {
-  claim if succeeds { match_quotas(result, quotas) }
-
-  rows = sheet.rows<Entry>(text)
-  var listings = Map<Text, Listing>()
-  for row in rows {
-    Entry { code, unit, quota, .. } = row.cells
-    if quota is not none { continue }
-    if listings.has(code) { fail row.mistake("{code} already has an ordinary tariff") }
-    listings[code] = Listing { ordinary: tariff_in(row), in_quota: none, unit }
-  }
-
-  for row in rows {
-    Entry { code, quota: some(name), .. } = row.cells else continue
-    edit listing = listings.get(code)
-      else fail row.mistake("{code} also needs a row with no quota, for its ordinary tariff")
-    if listing.in_quota is not none { fail row.mistake("{code} already has a quota") }
-
-    unit = quotas.get(name)?.unit else fail row.mistake("there's no balance for quota {name}")
-    if (listing.unit else unit) != unit or (row.cells.unit else unit) != unit {
-      fail row.mistake(
-        "quota {name} is counted in {unit}, so the tariffs for {code} have to be too"
-      )
-    }
-
-    listing.in_quota = QuotaTariff { quota: name, tariff: tariff_in(row) }
-    listing.unit = unit
-  }
-
-  listings
-}
-
-fn tariff_in(row: Row<Entry>) -> Tariff {
-  Entry { percent, per_unit, unit, .. } = row.cells
-  if percent is none and per_unit is none {
-    fail row.mistake("a tariff needs a percent, a per_unit or both; if it's free, give 0")
-  }
-
-  if per_unit is not none and unit is none { fail row.mistake("per_unit needs a unit") }
-  Tariff { percent, per_unit }
 }

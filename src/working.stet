@@ -5,6 +5,7 @@ import ./estimate { AssessedLine, Assessment, Outcome }
 import ./exchange { Conversion, Rate }
 import ./fraction { Fraction }
 import ./line_duty
+import ./listing { Scope }
 import ./rounding { Figure }
 import ./sharing { Share }
 import ./shipment { Line, Shipment }
@@ -100,6 +101,11 @@ fn freight_shares(spread: Spread) -> List<Text> {
 }
 
 fn Page.add_duty(edit self, line: Line, value: Fraction, found: AssessedLine) {
+  if found.scopes is some(scopes) {
+    @step("Tariff", described(scopes.ordinary))
+    if scopes.in_quota is some(scope) { @step("Quota tariff", described(scope)) }
+  }
+
   if found.quota_use is some(used) {
     division = "{used.draw.inside} inside it, {used.draw.over} over"
     @step("Quota", "{used.quota} had {used.available} {line.unit} left: {division}")
@@ -136,6 +142,8 @@ fn Page.add_charges(edit self, label: Str, charges: Charges, unit: Str) {
     @step(label, "{charges.quantity} {unit} × {money(amount)} = {figure(charge)}")
   }
 }
+
+fn described(scope: Scope) -> Text { "any origin{scope.days.phrase(", ")}" }
 
 fn converted(conversion: Conversion) -> Text {
   original = "{money(conversion.original.amount)} {conversion.original.currency}"

@@ -29,6 +29,8 @@ COLUMNS = {
     "shipments": "shipment date freight freight_currency freight_by",
     "invoices": "shipment item code quantity unit weight value currency",
 }
+OPTIONAL = {"tariffs": "first_day last_day"}
+Row = namedtuple("Row", f"{COLUMNS['tariffs']} {OPTIONAL['tariffs']}", defaults=[None] * 2)
 Shipment = namedtuple("Shipment", COLUMNS["shipments"])
 Line = namedtuple("Line", COLUMNS["invoices"])
 
@@ -42,6 +44,10 @@ def shown(x, places=2):
     return shown(F(math.floor(x * 10**6), 10**6), 6) + "…"
 
 
+def day(n):
+    return str(datetime.date(2026, 12, 28) + datetime.timedelta(n))
+
+
 def generate(rng):
     """Few days, codes and round numbers, so that ties and exhausted quotas are common."""
     def number(high):
@@ -51,7 +57,6 @@ def generate(rng):
     def sometimes(odd, usual):
         return odd if rng.random() < 0.04 else usual
 
-    def day(n): return str(datetime.date(2026, 12, 28) + datetime.timedelta(n))
     def currency(): return rng.choice(["USD", "EUR", "JPY"]) if rng.random() < 0.98 else "GBP"
     def step(): return F(rng.choice(["0.01", "0.05", "1", "10"]))
 
@@ -90,6 +95,28 @@ def generate(rng):
     return job
 
 
+def stretches(rng):
+    """Returns days that don't overlap, and that may leave gaps."""
+    if rng.random() < 0.3:
+        return [(None, None)]
+    cuts = sorted(rng.sample(range(1, 9), rng.randint(1, 4)))
+    found = list(zip([None] + [day(n) for n in cuts], [day(n - 1) for n in cuts] + [None]))
+    return [days for days in found if rng.random() < 0.9] or found
+
+
+def vary(job, rng):
+    """Fills in the optional columns of a generated folder."""
+    def rows(code, is_quota):
+        like = rng.choice(job["tariffs"])
+        return [(code, F(rng.randint(0, 30)), *like[2:4], rng.choice("PQ") if is_quota else None,
+                 *days) for days in stretches(rng)]
+
+    tariffs = []
+    for code in "ABCD":
+        tariffs += rows(code, False) + (rows(code, True) if code != "D" else [])
+    job["tariffs"], job["optional"] = rng.sample(tariffs, len(tariffs)), OPTIONAL
+
+
 def write(job):
     with open("job/rules.txt", "w") as file:
         print("duty in", job["currency"], file=file)
@@ -99,7 +126,8 @@ def write(job):
             print(f"round {shares} to {shown(step, 0)}", file=file)
     for name, columns in COLUMNS.items():
         with open(f"job/{name}.csv", "w") as file:
-            for row in [columns.split()] + job[name]:
+            extra = job.get("optional", {}).get(name, "")
+            for row in [columns.split() + extra.split()] + job[name]:
                 cells = [shown(c, 0) if isinstance(c, F) else c or "" for c in row]
                 print(",".join(cells), file=file)
 
@@ -121,6 +149,16 @@ def table(rows, text_columns):
     widths = [max(map(len, column)) for column in zip(*rows)]
     return ["  ".join((cell.ljust if i < text_columns else cell.rjust)(widths[i])
                       for i, cell in enumerate(row)) for row in rows]
+
+
+def covers(row, date):
+    return (row.first_day or date) <= date <= (row.last_day or date)
+
+
+def days_of(row):
+    if row.first_day:
+        return f"from {row.first_day}" + (f" to {row.last_day}" if row.last_day else "")
+    return f"until {row.last_day}" if row.last_day else ""
 
 
 class Model:
@@ -179,8 +217,12 @@ class Model:
         return [self.convert(line.value, line.currency, shipment.date)[0] for line in lines]
 
     def tariffs(self, code):
-        """The code's tariffs by quota, where the ordinary one has none."""
-        return {row[4]: row[1:4] for row in self.job["tariffs"] if row[0] == code}
+        return [Row(*row) for row in self.job["tariffs"] if row[0] == code]
+
+    def choose(self, line, date):
+        """Returns the line's ordinary row and its quota row, or None for one that it lacks."""
+        rows = {bool(row.quota): row for row in self.tariffs(line.code) if covers(row, date)}
+        return (rows[False], rows.get(True)) if False in rows else (None, None)
 
     def reasons(self, shipment, lines):
         if not lines:
@@ -197,7 +239,9 @@ class Model:
             tariffs = self.tariffs(line.code)
             if not tariffs:
                 found.append(f"line {n} has the code {line.code}, which isn't in the tariff table")
-            elif line.unit != "kg" and any(quota or unit for quota, (*_, unit) in tariffs.items()):
+            elif not self.choose(line, shipment.date)[0]:
+                found.append(f"line {n} has no tariff for {line.code} on {shipment.date}")
+            if line.unit != "kg" and any(row.quota or row.unit for row in tariffs):
                 found.append(f"line {n} is counted in {line.unit}, "
                              "but its tariff or quota is counted in kg")
         return found
@@ -207,7 +251,7 @@ class Model:
         steps, terms = [], []
         quantities = [units for _, units, _ in parts]
         values = share(value, quantities, self.job["steps"].get("split values"))
-        for (side, units, (percent, per_unit, _)), (part, text) in zip(parts, values):
+        for (side, units, (_, percent, per_unit, *_)), (part, text) in zip(parts, values):
             if len(parts) > 1:
                 ratio = f"{shown(value)} × {shown(units, 0)} ÷ {shown(line.quantity, 0)}"
                 steps.append(("Value" + side, f"{ratio} = {text}"))
@@ -223,11 +267,15 @@ class Model:
         duty, text = self.added("line duty", terms)
         return duty, steps + [("Line duty", text)]
 
-    def line_duty(self, line, value):
-        tariffs = self.tariffs(line.code)
-        ordinary = tariffs.pop(None)
+    def line_duty(self, line, value, date):
+        ordinary, lower = self.choose(line, date)
+        if any(days_of(row) for row in self.tariffs(line.code)):
+            for label, row in [("Tariff", ordinary), ("Quota tariff", lower)]:
+                if row:
+                    self.step(label, ", ".join(filter(None, ["any origin", days_of(row)])))
         duty, steps = self.charge(line, value, [("", line.quantity, ordinary)])
-        for quota, lower in tariffs.items():
+        if lower:
+            quota = lower.quota
             inside = min(line.quantity, self.left[quota])
             over = line.quantity - inside
             self.step("Quota", f"{quota} had {shown(self.left[quota], 0)} kg left: "
@@ -267,7 +315,7 @@ class Model:
                 terms.append(shares[i][0])
             value, text = self.added("customs values", terms)
             self.step("Customs value", text)
-            duty += self.line_duty(line, value)
+            duty += self.line_duty(line, value, shipment.date)
         duty, text = self.rounded("shipment duty", duty)
         self.report += ["", f"  Shipment duty, the sum of its lines: {text}"]
         return duty
@@ -275,12 +323,13 @@ class Model:
     def refuse(self, shipment, lines, reasons):
         self.report += [f"  REFUSED: {reason}" for reason in reasons]
         self.errors += [f"duty: {shipment.shipment} is refused: {reason}" for reason in reasons]
-        named = dict.fromkeys(quota for line in lines for quota in self.tariffs(line.code))
+        choices = [self.choose(line, shipment.date) for line in lines]
+        named = dict.fromkeys(lower.quota for _, lower in choices if lower)
         for quota in named:
             if self.left.get(quota):
                 self.report.append(f"  It has drawn nothing from quota {quota}. "
                                    "Once it does, later shipments may pay more.")
-        is_known = lines and all(self.tariffs(line.code) for line in lines)
+        is_known = lines and all(ordinary for ordinary, _ in choices)
         if not is_known and any(left for quota, left in self.left.items() if quota not in named):
             self.report.append("  Not all of its goods are known. "
                                "If they need a quota, later shipments may pay more.")
@@ -326,6 +375,7 @@ def check_equation(line):
 
 # How often each kind of line has to turn up, so that the folders can't quietly stop producing one.
 NEEDED = dict.fromkeys(["REFUSED", "Value inside", "Freight share", "Note  ", "Rate: "], 100)
+NEEDED |= dict.fromkeys(["any origin, from", "any origin, until", "has no tariff for"], 100)
 NEEDED |= dict.fromkeys([
     "no invoice lines", "none for any date", ": the next one", ", and the next one",
     "has no weight", "weight is 0", "value is 0", "has the code", "is counted in l",
@@ -335,8 +385,11 @@ NEEDED |= dict.fromkeys([
 
 os.mkdir("job")
 seen = Counter()
-for seed in range(1000):
-    job = generate(random.Random(seed))
+for seed in range(2000):
+    rng = random.Random(seed)
+    job = generate(rng)
+    if seed >= 1000:
+        vary(job, rng)
     write(job)
     run = subprocess.run([os.environ["PROGRAM"], "job"], capture_output=True, encoding="utf-8")
     report, errors, exit_code = Model(job).run()

@@ -1,0 +1,59 @@
+import ./helpers { day, number }
+
+const plain = "code,percent,per_unit,unit,quota"
+const dated = "{plain},first_day,last_day"
+
+fn table_of(rows: Str, heading: Str = plain) -> Map<Text, Listing> {
+  read("{heading}\n{rows}", quota.read("quota,balance,unit\nQ,10,kg\nLITRES,10,l"))
+}
+
+fn mistake_in(rows: Str, heading: Str = plain) -> Text {
+  _ = table_of(rows, heading) catch e { return "{e}" }
+  "no mistake"
+}
+
+test "a quota's row may come first, and gives the code the quota's unit" {
+  listings = table_of("A,1,,,Q\nA,9,0.5,kg,\nB,1,,,Q\nB,9,,,")
+  choice = listings["A"].choose(day("2027-01-01")) else panic("it has an ordinary row")
+  expect choice.ordinary.terms == Tariff { percent: number("9"), per_unit: number("0.5") }
+  expect choice.in_quota?.terms
+    == QuotaTariff { quota: "Q", tariff: Tariff { percent: number("1"), per_unit: none } }
+  expect listings["B"].unit == "kg"
+}
+
+test "a tariff that's incomplete or ambiguous is a mistake" {
+  expect mistake_in("A,,,,")
+    == "line 2: a tariff needs a percent, a per_unit or both; if it's free, give 0"
+  expect mistake_in("A,,1,,") == "line 2: per_unit needs a unit"
+  expect mistake_in("A,1,,,\nA,2,,,") == "line 3: A already has an ordinary tariff"
+  expect mistake_in("A,1,,,Q")
+    == "line 2: A also needs a row with no quota, for its ordinary tariff"
+  expect mistake_in("A,9,,,\nA,1,,,Q\nA,2,,,Q") == "line 4: A already has a quota"
+  expect mistake_in("A,9,,,\nA,1,,,R") == "line 3: there's no balance for quota R"
+  expect mistake_in(each("A,,9,l,\nA,1,,,Q", "A,9,,,\nA,,1,l,Q"))
+    == "line 3: quota Q is counted in kg, so the tariffs for A have to be too"
+}
+
+test "the two day columns go together, even with no rows" {
+  expect mistake_in("", "{plain},first_day") == "line 1: last_day: there's no column with this name"
+  expect mistake_in("A,1,,,,", "{plain},LAST_DAY")
+    == "line 2: first_day: there's no column with this name"
+  expect mistake_in("", each(plain, dated)) == "no mistake"
+}
+
+test "rows of one kind can't share a day" {
+  expect mistake_in("A,1,,,,2027-06-30,\nA,2,,,,,2027-06-30", dated)
+    == "line 3: A already has an ordinary tariff from 2027-06-30 to 2027-06-30"
+  expect mistake_in("A,9,,,,,\nA,1,,,Q,,\nA,2,,,Q,2027-07-01,", dated)
+    == "line 4: A already has a quota from 2027-07-01"
+  expect mistake_in("A,1,,,,2027-07-01,\nA,2,,,,,2027-06-30", dated) == "no mistake"
+  expect mistake_in("A,1,,,,2027-07-01,2027-06-30", dated) == "line 2: last_day is before first_day"
+}
+
+test "a code has one unit, whatever the days of the rows that name it" {
+  expect table_of("A,1,,kg,,,2026-12-31\nA,2,,,,2027-01-01,", dated)["A"].unit == "kg"
+  expect mistake_in("A,1,,kg,,,2026-12-31\nA,2,,l,,2027-01-01,", dated)
+    == "line 3: another tariff for A is counted in kg, so this has to be too"
+  expect mistake_in("A,9,,,,,\nA,1,,,Q,,2026-12-31\nA,2,,,LITRES,2027-01-01,", dated)
+    == "line 4: quota LITRES is counted in l, so the tariffs and other quotas for A have to be too"
+}

@@ -65,7 +65,8 @@ spec fn Outcome.is_of(self, shipment: Shipment, tables: Tables) -> Bool {
 
 spec fn has_tariff(line: Line, date: Date, listings: Map<Text, Listing>) -> Bool {
   listings.get(line.code) is some(listed)
-    and listed.choose(date) is not none
+    and not listed.lacks_origin(line.origin, date)
+    and listed.applying(line.origin, date) is not none
     and (listed.unit is none or listed.unit == line.unit)
 }
 
@@ -78,11 +79,17 @@ spec fn is_tariff_problem(
   match reason {
     :no_tariff(number, code) =>
       lines.get(number - 1) is some(line) and line.code == code and not listings.has(code)
-    :no_row(number, code, date) => lines.get(number - 1) is some(line)
+    :no_origin(number, code) => lines.get(number - 1) is some(line)
       and line.code == code
+      and listings.get(code) is some(listed)
+      and listed.lacks_origin(line.origin, shipment.date)
+    :no_row(number, code, origin, date) => lines.get(number - 1) is some(line)
+      and line.code == code
+      and line.origin == origin
       and date == shipment.date
       and listings.get(code) is some(listed)
-      and listed.choose(date) is none
+      and not listed.lacks_origin(origin, date)
+      and listed.applying(origin, date) is none
     :wrong_unit(number, unit, needed) => lines.get(number - 1) is some(line)
       and line.unit == unit
       and unit != needed
@@ -111,7 +118,7 @@ spec fn Assessment.is_of(self, shipment: Shipment, tables: Tables) -> Bool {
 spec fn AssessedLine.is_of(self, line: Line, date: Date, tables: Tables) -> Bool {
   opaque
 
-  choice = tables.listings.get(line.code)?.choose(date) else return false
+  choice = tables.listings.get(line.code)?.applying(line.origin, date) else return false
   ordinary = choice.ordinary.terms
   parts = @assessed.charges
   lower = choice.in_quota?.terms
@@ -251,8 +258,11 @@ fn tariff_problems(shipment: Shipment, listings: Map<Text, Listing>) -> List<Rea
       continue
     }
 
-    if listed.choose(shipment.date) is none {
-      reasons.push(:no_row(i + 1, line.code, shipment.date))
+    _ = listed.choose(line.origin, shipment.date) catch problem {
+      reasons.push(match problem {
+        :needs_origin => :no_origin(i + 1, line.code)
+        :no_row => :no_row(i + 1, line.code, line.origin, shipment.date)
+      })
     }
 
     if listed.unit is some(unit) and unit != line.unit {
@@ -266,7 +276,12 @@ fn tariff_problems(shipment: Shipment, listings: Map<Text, Listing>) -> List<Rea
 fn quotas_at_stake(shipment: Shipment, tables: Tables, quotas: Map<Text, Quota>) -> QuotasAtStake {
   var names = List<Text>(), has_unknown_goods = shipment.lines.is_empty()
   for line in shipment.lines {
-    choice = tables.listings.get(line.code)?.choose(shipment.date) else {
+    listed = tables.listings.get(line.code) else {
+      has_unknown_goods = true
+      continue
+    }
+
+    choice = listed.choose(line.origin, shipment.date) catch _ {
       has_unknown_goods = true
       continue
     }
@@ -297,7 +312,7 @@ fn assess_line(
   claim result.is_of(line, date, tables) and result.assessed.is_on(value, tables.rules)
 
   listed = tables.listings[line.code]
-  choice = listed.choose(date) else panic("a line that has no tariff is refused")
+  choice = listed.choose(line.origin, date) catch _ { panic("a line with no tariff is refused") }
   scopes: Scopes? = if listed.has_scopes() {
     Scopes { ordinary: choice.ordinary.scope, in_quota: choice.in_quota?.scope }
   } else {

@@ -2,6 +2,7 @@ import ./helpers { day, number }
 
 const plain = "code,percent,per_unit,unit,quota"
 const dated = "{plain},first_day,last_day"
+const by_origin = "{plain},origin"
 
 fn table_of(rows: Str, heading: Str = plain) -> Map<Text, Listing> {
   read("{heading}\n{rows}", quota.read("quota,balance,unit\nQ,10,kg\nLITRES,10,l"))
@@ -14,7 +15,7 @@ fn mistake_in(rows: Str, heading: Str = plain) -> Text {
 
 test "a quota's row may come first, and gives the code the quota's unit" {
   listings = table_of("A,1,,,Q\nA,9,0.5,kg,\nB,1,,,Q\nB,9,,,")
-  choice = listings["A"].choose(day("2027-01-01")) else panic("it has an ordinary row")
+  choice = listings["A"].choose(none, day("2027-01-01"))
   expect choice.ordinary.terms == Tariff { percent: number("9"), per_unit: number("0.5") }
   expect choice.in_quota?.terms
     == QuotaTariff { quota: "Q", tariff: Tariff { percent: number("1"), per_unit: none } }
@@ -56,4 +57,33 @@ test "a code has one unit, whatever the days of the rows that name it" {
     == "line 3: another tariff for A is counted in kg, so this has to be too"
   expect mistake_in("A,9,,,,,\nA,1,,,Q,,2026-12-31\nA,2,,,LITRES,2027-01-01,", dated)
     == "line 4: quota LITRES is counted in l, so the tariffs and other quotas for A have to be too"
+}
+
+// The percentages of the rows that are chosen for code A, or else why none are.
+fn chosen(rows: Str, origin: Text?) -> Text {
+  listings = table_of(rows, by_origin)
+  choice = listings["A"].choose(origin, day("2027-01-01")) catch problem { return problem.name }
+  [choice.ordinary.terms.percent, choice.in_quota?.terms.tariff.percent]
+    .filter_map(percent => percent.map(found => "{found}"))
+    .join(" ")
+}
+
+test "an origin's own ordinary row never goes with the general quota row" {
+  general = "A,10,,,,\nA,5,,,Q,\n"
+  expect chosen(general + "A,8,,,,NZ\nA,3,,,Q,NZ", "NZ") == "8 3"
+  expect chosen(general + "A,8,,,,NZ", "NZ") == "8"
+  expect chosen(general + "A,3,,,Q,NZ", "NZ") == "10 3"
+  expect chosen(general + "A,8,,,,NZ\nA,3,,,Q,NZ", each("FR", "nz")) == "10 5"
+}
+
+test "a missing origin is given before a missing row, and a quota row alone won't do" {
+  expect chosen(each("A,8,,,,NZ", "A,10,,,,\nA,3,,,Q,NZ"), none) == "needs_origin"
+  expect chosen("A,8,,,,NZ\nA,3,,,Q,FR\nA,5,,,Q,", "FR") == "no_row"
+}
+
+test "rows of different origins can share a day, but not differ in unit" {
+  expect mistake_in("A,9,,,,\nA,1,,,Q,NZ\nA,2,,,Q,\nA,3,,,Q,NZ", by_origin)
+    == "line 5: A already has a quota for origin NZ"
+  expect mistake_in("A,9,,kg,,NZ\nA,9,,l,,FR", by_origin)
+    == "line 3: another tariff for A is counted in kg, so this has to be too"
 }

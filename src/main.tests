@@ -42,10 +42,13 @@ fn check_case(files: [(Str, [u8])], exit_code: u8 = 0) {
 }
 
 const dated_tariffs: [(Str, [u8])] = embed "../test/cases/dated_tariffs/"
+const origins: [(Str, [u8])] = embed "../test/cases/origins/"
 
 test "a line is charged by the row that covers its import date" with scenarios {
   check_case(dated_tariffs)
 }
+
+test "an origin's own rows come before the general ones" with scenarios { check_case(origins) }
 
 test "rates and quotas can be left out when nothing needs them" with scenarios {
   with_example(["rates.csv", "quotas.csv"], () => {
@@ -184,6 +187,25 @@ test "a misspelled day column can't lift a tariff's limit" with scenarios {
       exit_code: 2,
       stderr: "duty: tariffs.csv: line 2: last_day: there's no column with this name "
         + "(no field matches 'last day')\n",
+    }
+  })
+}
+
+test "rows that share a day are a mistake, even if no line needs them" with scenarios {
+  with_example([], () => {
+    write_file(
+      "job/tariffs.csv",
+      """
+        code,percent,per_unit,unit,quota,origin,first_day,last_day
+        0406.90,10,,,,,,
+        0406.90,2,,,,NZ,2027-06-30,
+        0406.90,3,,,,NZ,,2027-06-30
+        """,
+    )
+    expect run_command("job") == CommandResult {
+      exit_code: 2,
+      stderr: "duty: tariffs.csv: line 4: 0406.90 already has an ordinary tariff for origin NZ "
+        + "from 2027-06-30 to 2027-06-30\n",
     }
   })
 }

@@ -10,7 +10,8 @@ pub type Reason =
   | no_weight(line: Int)
   | nothing_to_spread_by(Basis)
   | no_tariff(line: Int, code: Text)
-  | no_row(line: Int, code: Text, date: Date)
+  | no_origin(line: Int, code: Text)
+  | no_row(line: Int, code: Text, origin: Text?, date: Date)
   | wrong_unit(line: Int, unit: Text, needed: Text)
 
 pub data Refused { reasons: List<Reason> }
@@ -24,7 +25,10 @@ pub Reason is Shown {
       :nothing_to_spread_by(basis) =>
         "the freight can't be spread by {basis.name}, since every line's {basis.name} is 0"
       :no_tariff(line, code) => "line {line} has the code {code}, which isn't in the tariff table"
-      :no_row(line, code, date) => "line {line} has no tariff for {code} on {date}"
+      :no_origin(line, code) => "line {line} has no origin, but the tariff for {code} depends on it"
+      :no_row(line, code, some(origin), date) =>
+        "line {line} has no tariff for {code} from {origin} on {date}"
+      :no_row(line, code, none, date) => "line {line} has no tariff for {code} on {date}"
       :wrong_unit(line, unit, needed) =>
         "line {line} is counted in {unit}, but its tariff or quota is counted in {needed}"
     }

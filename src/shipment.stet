@@ -14,6 +14,7 @@ pub data Freight { cost: Money, basis: Basis }
 pub data Line {
   item: Text,
   code: Text,
+  origin: Text?,
   quantity: Quantity,
   unit: Text,
   weight: Fraction?,
@@ -41,6 +42,7 @@ data InvoiceEntry {
   weight: Fraction?,
   value: Fraction,
   currency: Name,
+  origin: Text?,
 }
 
 InvoiceEntry is csv.Csv
@@ -69,12 +71,13 @@ pub fn read(text: Str) -> Map<Text, Shipment> {
 
 // Adds each invoice line to its shipment, in the file's order.
 pub fn add_invoices(edit shipments: Map<Text, Shipment>, text: Str) {
-  for row in sheet.rows<InvoiceEntry>(text) {
-    InvoiceEntry { shipment: name, item, code, quantity, unit, weight, value, currency } = row.cells
+  for row in sheet.rows<InvoiceEntry>(text, optional: [["origin"]]) {
+    InvoiceEntry { shipment: name, item, code, quantity, unit, weight, value, currency, origin } =
+      row.cells
     if quantity == 0 { fail row.mistake("quantity: must be above 0") }
 
     edit shipment = shipments.get(name) else fail row.mistake("there's no shipment {name}")
     goods = Money { amount: value, currency }
-    shipment.lines.push(Line { item, code, quantity, unit, weight, goods })
+    shipment.lines.push(Line { item, code, origin, quantity, unit, weight, goods })
   }
 }

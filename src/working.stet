@@ -64,7 +64,8 @@ fn Page.add_assessment(edit self, shipment: Shipment, assessment: Assessment) {
   shares = valued.freight.map(spread => freight_shares(spread))
   for i, line in shipment.lines {
     @line("")
-    @line("  Line {i + 1}: {line.item}, code {line.code}, {line.quantity} {line.unit}")
+    origin = if line.origin is some(name) { ", origin {name}" } else { "" }
+    @line("  Line {i + 1}: {line.item}, code {line.code}{origin}, {line.quantity} {line.unit}")
     goods = valued.goods[i]
     @step("Goods", converted(goods))
     var terms: List<Text> = [money(goods.value.amount)]
@@ -143,7 +144,10 @@ fn Page.add_charges(edit self, label: Str, charges: Charges, unit: Str) {
   }
 }
 
-fn described(scope: Scope) -> Text { "any origin{scope.days.phrase(", ")}" }
+fn described(scope: Scope) -> Text {
+  origin = if scope.origin is some(name) { "origin {name}" } else { "any origin" }
+  origin + scope.days.phrase(", ")
+}
 
 fn converted(conversion: Conversion) -> Text {
   original = "{money(conversion.original.amount)} {conversion.original.currency}"

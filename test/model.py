@@ -29,10 +29,10 @@ COLUMNS = {
     "shipments": "shipment date freight freight_currency freight_by",
     "invoices": "shipment item code quantity unit weight value currency",
 }
-OPTIONAL = {"tariffs": "first_day last_day"}
-Row = namedtuple("Row", f"{COLUMNS['tariffs']} {OPTIONAL['tariffs']}", defaults=[None] * 2)
+OPTIONAL = {"tariffs": "origin first_day last_day", "invoices": "origin"}
+Row = namedtuple("Row", f"{COLUMNS['tariffs']} {OPTIONAL['tariffs']}", defaults=[None] * 3)
 Shipment = namedtuple("Shipment", COLUMNS["shipments"])
-Line = namedtuple("Line", COLUMNS["invoices"])
+Line = namedtuple("Line", COLUMNS["invoices"] + " origin", defaults=[None])
 
 
 def shown(x, places=2):
@@ -106,14 +106,19 @@ def stretches(rng):
 
 def vary(job, rng):
     """Fills in the optional columns of a generated folder."""
-    def rows(code, is_quota):
+    def rows(code, origin, is_quota):
         like = rng.choice(job["tariffs"])
         return [(code, F(rng.randint(0, 30)), *like[2:4], rng.choice("PQ") if is_quota else None,
-                 *days) for days in stretches(rng)]
+                 origin, *days) for days in stretches(rng)]
 
     tariffs = []
     for code in "ABCD":
-        tariffs += rows(code, False) + (rows(code, True) if code != "D" else [])
+        origins = rng.choice([[None], [None, "NZ"], [None, "NZ", "FR"], [None, "NZ", "FR"]])
+        for is_quota in [False, True]:
+            for origin in [o for o in origins if rng.random() < (0.6 if o else 0.9)] or [None]:
+                tariffs += rows(code, origin, is_quota) if code != "D" or not is_quota else []
+    job["invoices"] = [(*line, rng.choice([None] + ["NZ", "FR", "CH"] * 3))
+                       for line in job["invoices"]]
     job["tariffs"], job["optional"] = rng.sample(tariffs, len(tariffs)), OPTIONAL
 
 
@@ -219,10 +224,21 @@ class Model:
     def tariffs(self, code):
         return [Row(*row) for row in self.job["tariffs"] if row[0] == code]
 
+    def lacks_origin(self, line, date):
+        return not line.origin and any(row.origin and covers(row, date)
+                                       for row in self.tariffs(line.code))
+
     def choose(self, line, date):
         """Returns the line's ordinary row and its quota row, or None for one that it lacks."""
-        rows = {bool(row.quota): row for row in self.tariffs(line.code) if covers(row, date)}
-        return (rows[False], rows.get(True)) if False in rows else (None, None)
+        rows = {(row.origin, bool(row.quota)): row
+                for row in self.tariffs(line.code) if covers(row, date)}
+        if self.lacks_origin(line, date):
+            return None, None
+        if line.origin and (line.origin, False) in rows:
+            return rows[line.origin, False], rows.get((line.origin, True))
+        if (None, False) in rows:
+            return rows[None, False], rows.get((line.origin, True)) or rows.get((None, True))
+        return None, None
 
     def reasons(self, shipment, lines):
         if not lines:
@@ -239,8 +255,11 @@ class Model:
             tariffs = self.tariffs(line.code)
             if not tariffs:
                 found.append(f"line {n} has the code {line.code}, which isn't in the tariff table")
+            elif self.lacks_origin(line, shipment.date):
+                found.append(f"line {n} has no origin, but the tariff for {line.code} depends on it")
             elif not self.choose(line, shipment.date)[0]:
-                found.append(f"line {n} has no tariff for {line.code} on {shipment.date}")
+                origin = f" from {line.origin}" if line.origin else ""
+                found.append(f"line {n} has no tariff for {line.code}{origin} on {shipment.date}")
             if line.unit != "kg" and any(row.quota or row.unit for row in tariffs):
                 found.append(f"line {n} is counted in {line.unit}, "
                              "but its tariff or quota is counted in kg")
@@ -269,10 +288,11 @@ class Model:
 
     def line_duty(self, line, value, date):
         ordinary, lower = self.choose(line, date)
-        if any(days_of(row) for row in self.tariffs(line.code)):
+        if any(row.origin or days_of(row) for row in self.tariffs(line.code)):
             for label, row in [("Tariff", ordinary), ("Quota tariff", lower)]:
                 if row:
-                    self.step(label, ", ".join(filter(None, ["any origin", days_of(row)])))
+                    origin = f"origin {row.origin}" if row.origin else "any origin"
+                    self.step(label, ", ".join(filter(None, [origin, days_of(row)])))
         duty, steps = self.charge(line, value, [("", line.quantity, ordinary)])
         if lower:
             quota = lower.quota
@@ -304,7 +324,8 @@ class Model:
         duty = 0
         for i, line in enumerate(lines):
             quantity = f"{shown(line.quantity, 0)} {line.unit}"
-            self.report += ["", f"  Line {i + 1}: {line.item}, code {line.code}, {quantity}"]
+            code = f"{line.code}, origin {line.origin}" if line.origin else line.code
+            self.report += ["", f"  Line {i + 1}: {line.item}, code {code}, {quantity}"]
             goods, text = self.convert(line.value, line.currency, shipment.date)
             self.step("Goods", text)
             terms = [goods]
@@ -375,7 +396,10 @@ def check_equation(line):
 
 # How often each kind of line has to turn up, so that the folders can't quietly stop producing one.
 NEEDED = dict.fromkeys(["REFUSED", "Value inside", "Freight share", "Note  ", "Rate: "], 100)
-NEEDED |= dict.fromkeys(["any origin, from", "any origin, until", "has no tariff for"], 100)
+NEEDED |= dict.fromkeys([
+    "any origin, from", "any origin, until", "has no tariff for", "has no origin", "from NZ on",
+    "Tariff         origin", "Quota tariff   origin", "Quota tariff   any origin",
+], 100)
 NEEDED |= dict.fromkeys([
     "no invoice lines", "none for any date", ": the next one", ", and the next one",
     "has no weight", "weight is 0", "value is 0", "has the code", "is counted in l",

@@ -1,0 +1,3 @@
+quota,balance,unit
+WORLD,150,kg
+KIWI,60,kg

@@ -1,0 +1,2 @@
+shipment,date,freight,freight_currency,freight_by
+MIXED,2027-01-10,0,,

@@ -8,7 +8,7 @@ import ./fraction { Fraction }
 import ./line_duty { LineDuty, Portion }
 import ./listing { Listing, Scope }
 import ./quantity { Quantity }
-import ./quota { Draw, Quota }
+import ./quota { Calendar, Draw, Period, Quota }
 import ./refusal { Reason, Refused }
 import ./rounding { Figure }
 import ./rulebook { Rules }
@@ -18,10 +18,15 @@ import ./tariff { Charges, Tariff }
 import ./valuation { Valuation }
 
 // What doesn't change from one shipment to the next.
-pub data Tables { rules: Rules, rates: Rates, listings: Map<Text, Listing> }
+pub data Tables {
+  rules: Rules,
+  rates: Rates,
+  listings: Map<Text, Listing>,
+  calendars: Map<Text, Calendar>,
+}
 
 // What a line got of its quota. `available` is what was left just before.
-pub data QuotaUse { quota: Text, available: Quantity, draw: Draw }
+pub data QuotaUse { period: Period, available: Quantity, draw: Draw }
 
 // What the tariff rows that were chosen for a line are for.
 pub data Scopes { ordinary: Scope, in_quota: Scope? }
@@ -37,13 +42,17 @@ pub data AssessedLine {
 
 pub data Assessment { valuation: Valuation, lines: List<AssessedLine>, duty: Figure }
 
-// The quotas that a refused shipment would have drawn on, and that had something left. If some of
+// The periods that a refused shipment would have drawn on, and that had something left. If some of
 // its goods are unknown, it may need others.
-pub data QuotasAtStake { names: List<Text>, may_need_others: Bool }
+pub data QuotasAtStake { periods: List<Period>, may_need_others: Bool }
 
 pub type Outcome = assessed(Assessment) | refused(reasons: List<Reason>, quotas: QuotasAtStake)
 
-pub data Estimate { currency: Text, outcomes: List<(Shipment, Outcome)>, quotas: Map<Text, Quota> }
+pub data Estimate {
+  currency: Text,
+  outcomes: List<(Shipment, Outcome)>,
+  quotas: Map<Period, Quota>,
+}
 
 // Whether the shipment was estimated from all that it needs, or else refused for true reasons.
 spec fn Outcome.is_of(self, shipment: Shipment, tables: Tables) -> Bool {
@@ -51,31 +60,37 @@ spec fn Outcome.is_of(self, shipment: Shipment, tables: Tables) -> Bool {
 
   match self {
     :assessed(found) => valuation.has_rates(shipment, tables.rates)
-      and (every line in shipment.lines { has_tariff(line, shipment.date, tables.listings) })
+      and (every line in shipment.lines { has_tariff(line, shipment.date, tables) })
       and found.is_of(shipment, tables)
     :refused(reasons, _) => not reasons.is_empty()
       and (shipment.lines.is_empty()
         or valuation.name_missing_rates(reasons, shipment, tables.rates))
       and every reason in reasons {
         valuation.is_obstacle(reason, shipment, tables.rates, tables.rules)
-          or is_tariff_problem(reason, shipment, tables.listings)
+          or is_tariff_problem(reason, shipment, tables)
       }
   }
 }
 
-spec fn has_tariff(line: Line, date: Date, listings: Map<Text, Listing>) -> Bool {
-  listings.get(line.code) is some(listed)
-    and not listed.lacks_origin(line.origin, date)
-    and listed.applying(line.origin, date) is not none
-    and (listed.unit is none or listed.unit == line.unit)
+spec fn period_covering(tables: Tables, quota: Str, date: Date) -> Period? {
+  tables.calendars.get(quota)?.periods.covering(date)?.value
 }
 
-spec fn is_tariff_problem(
-  reason: Reason,
-  shipment: Shipment,
-  listings: Map<Text, Listing>,
-) -> Bool {
+spec fn has_tariff(line: Line, date: Date, tables: Tables) -> Bool {
+  tables.listings.get(line.code) is some(listed)
+    and not listed.lacks_origin(line.origin, date)
+    and listed.applying(line.origin, date) is some(choice)
+    and (listed.unit is none or listed.unit == line.unit)
+    and if choice.in_quota is some(lower) {
+      period_covering(tables, lower.terms.quota, date) is not none
+    } else {
+      true
+    }
+}
+
+spec fn is_tariff_problem(reason: Reason, shipment: Shipment, tables: Tables) -> Bool {
   lines = shipment.lines
+  listings = tables.listings
   match reason {
     :no_tariff(number, code) =>
       lines.get(number - 1) is some(line) and line.code == code and not listings.has(code)
@@ -90,6 +105,12 @@ spec fn is_tariff_problem(
       and listings.get(code) is some(listed)
       and not listed.lacks_origin(origin, date)
       and listed.applying(origin, date) is none
+    :no_period(number, quota, date) => lines.get(number - 1) is some(line)
+      and date == shipment.date
+      and listings.get(line.code) is some(listed)
+      and not listed.lacks_origin(line.origin, date)
+      and listed.applying(line.origin, date)?.in_quota?.terms.quota == quota
+      and period_covering(tables, quota, date) is none
     :wrong_unit(number, unit, needed) => lines.get(number - 1) is some(line)
       and line.unit == unit
       and unit != needed
@@ -113,8 +134,8 @@ spec fn Assessment.is_of(self, shipment: Shipment, tables: Tables) -> Bool {
     and @duty.follows(tables.rules.roundings.get(:shipment_duty))
 }
 
-// Whether the line is charged by the rows chosen for it: at the quota's tariff on as much as the
-// quota had left, and at the ordinary tariff on the rest.
+// Whether the line is charged by the rows chosen for it: at the quota's tariff on as much as was
+// left in the period that covers its date, and at the ordinary tariff on the rest.
 spec fn AssessedLine.is_of(self, line: Line, date: Date, tables: Tables) -> Bool {
   opaque
 
@@ -127,7 +148,7 @@ spec fn AssessedLine.is_of(self, line: Line, date: Date, tables: Tables) -> Bool
   inside = min(Int(line.quantity), Int(used.available))
   over = Int(line.quantity) - inside
   first_over = if inside > 0 { 1 } else { 0 }
-  used.quota == lower.quota
+  used.period == period_covering(tables, lower.quota, date)
     and Int(used.draw.inside) == inside
     and Int(used.draw.over) == over
     and first_over <= parts.size
@@ -144,10 +165,11 @@ spec fn is_charged(parts: [Charges], tariff: Tariff, quantity: Int) -> Bool {
 pub fn Estimate.new(
   take shipments: List<Shipment>,
   tables: Tables,
-  take quotas: Map<Text, Quota>,
+  take quotas: Map<Period, Quota>,
 ) -> Estimate {
-  proved require every _, quota in quotas { quota.draws.is_empty() }
-  proved require listing.match_quotas(tables.listings, quotas)
+  proved require every _, balance in quotas { balance.draws.is_empty() }
+  proved require quota.agree(tables.calendars, quotas)
+  proved require listing.match_quotas(tables.listings, tables.calendars)
   proved require tables.rates.duty_currency == tables.rules.currency
   claim result.currency == tables.rates.duty_currency
 
@@ -159,17 +181,17 @@ pub fn Estimate.new(
   claim take_turns(all_lines(result.outcomes), old quotas)
   claim account_for(all_lines(result.outcomes), old quotas, result.quotas)
 
-  // No more is charged at a quota's tariff than its balance allows.
-  claim every name, quota in old quotas {
-    inside(all_lines(result.outcomes), name) <= Int(quota.opening)
+  // No more is charged at a quota's tariff than each period's balance allows.
+  claim every period, balance in old quotas {
+    inside(all_lines(result.outcomes), period) <= Int(balance.opening)
   }
 
-  // No import pays the ordinary tariff on anything while a later one gets the quota.
+  // No import pays the ordinary tariff on anything while a later one gets the same period's quota.
   claim every (early, first) in result.outcomes {
     every (late, second) in result.outcomes {
-      every name: Text {
-        if early.date < late.date and inside(second.lines(), name) > 0 {
-          over(first.lines(), name) == 0
+      every period: Period {
+        if early.date < late.date and inside(second.lines(), period) > 0 {
+          over(first.lines(), period) == 0
         }
       }
     }
@@ -187,13 +209,15 @@ pub fn Estimate.new(
     invariant take_turns(all_lines(outcomes), old quotas)
     invariant account_for(all_lines(outcomes), old quotas, quotas)
     invariant every (_, outcome) in outcomes {
-      every name: Text { over(outcome.lines(), name) == 0 or left(quotas, name) == 0 }
+      every period: Period {
+        over(outcome.lines(), period) == 0 or left(quotas, period) == 0
+      }
     }
 
     invariant every j in 0..outcomes.size {
       every i in 0..j {
-        every name: Text {
-          inside(outcomes[j].1.lines(), name) == 0 or over(outcomes[i].1.lines(), name) == 0
+        every period: Period {
+          inside(outcomes[j].1.lines(), period) == 0 or over(outcomes[i].1.lines(), period) == 0
         }
       }
     }
@@ -211,14 +235,14 @@ pub fn Estimate.refused_count(self) -> Int {
   @outcomes.count(((_, outcome)) => outcome is :refused(_, _))
 }
 
-fn decide(shipment: Shipment, tables: Tables, edit quotas: Map<Text, Quota>) -> Outcome {
+fn decide(shipment: Shipment, tables: Tables, edit quotas: Map<Period, Quota>) -> Outcome {
   proved require have_no_draw_after(quotas, shipment.date)
   claim have_no_draw_after(quotas, shipment.date)
   claim take_turns(result.lines(), old quotas) and account_for(result.lines(), old quotas, quotas)
   claim if result is :refused(_, _) { identical(quotas, old quotas) }
   claim result.is_of(shipment, tables)
 
-  reasons = tariff_problems(shipment, tables.listings)
+  reasons = tariff_problems(shipment, tables)
   valued = valuation.value(shipment, tables.rates, tables.rules) catch refused {
     return :refused(refused.reasons + reasons, quotas_at_stake(shipment, tables, quotas))
   }
@@ -245,26 +269,24 @@ fn decide(shipment: Shipment, tables: Tables, edit quotas: Map<Text, Quota>) -> 
   :assessed(Assessment { valuation: valued, lines, duty })
 }
 
-fn tariff_problems(shipment: Shipment, listings: Map<Text, Listing>) -> List<Reason> {
-  claim every reason in result { is_tariff_problem(reason, shipment, listings) }
+fn Tables.period_on(self, quota: Str, date: Date) -> read Period? {
+  @calendars[quota].periods.on(date)?.value
+}
+
+fn tariff_problems(shipment: Shipment, tables: Tables) -> List<Reason> {
+  claim every reason in result { is_tariff_problem(reason, shipment, tables) }
   claim if result.is_empty() {
-    every line in shipment.lines { has_tariff(line, shipment.date, listings) }
+    every line in shipment.lines { has_tariff(line, shipment.date, tables) }
   }
 
   var reasons = List<Reason>()
   for i, line in shipment.lines {
-    listed = listings.get(line.code) else {
+    listed = tables.listings.get(line.code) else {
       reasons.push(:no_tariff(i + 1, line.code))
       continue
     }
 
-    _ = listed.choose(line.origin, shipment.date) catch problem {
-      reasons.push(match problem {
-        :needs_origin => :no_origin(i + 1, line.code)
-        :no_row => :no_row(i + 1, line.code, line.origin, shipment.date)
-      })
-    }
-
+    if missing_row(i + 1, line, shipment.date, tables) is some(reason) { reasons.push(reason) }
     if listed.unit is some(unit) and unit != line.unit {
       reasons.push(:wrong_unit(i + 1, line.unit, unit))
     }
@@ -273,8 +295,25 @@ fn tariff_problems(shipment: Shipment, listings: Map<Text, Listing>) -> List<Rea
   reasons
 }
 
-fn quotas_at_stake(shipment: Shipment, tables: Tables, quotas: Map<Text, Quota>) -> QuotasAtStake {
-  var names = List<Text>(), has_unknown_goods = shipment.lines.is_empty()
+// Says which row of the tariffs or the quotas a line lacks, given that its code is known.
+fn missing_row(number: Int, line: Line, date: Date, tables: Tables) -> Reason? {
+  choice = tables.listings[line.code].choose(line.origin, date) catch problem {
+    return match problem {
+      :needs_origin => :no_origin(number, line.code)
+      :no_row => :no_row(number, line.code, line.origin, date)
+    }
+  }
+
+  quota = try choice.in_quota?.terms.quota
+  if tables.period_on(quota, date) is none { :no_period(number, quota, date) } else { none }
+}
+
+fn quotas_at_stake(
+  shipment: Shipment,
+  tables: Tables,
+  quotas: Map<Period, Quota>,
+) -> QuotasAtStake {
+  var periods = List<Period>(), has_unknown_goods = shipment.lines.is_empty()
   for line in shipment.lines {
     listed = tables.listings.get(line.code) else {
       has_unknown_goods = true
@@ -287,11 +326,17 @@ fn quotas_at_stake(shipment: Shipment, tables: Tables, quotas: Map<Text, Quota>)
     }
 
     lower = choice.in_quota?.terms else continue
-    if quotas[lower.quota].remaining > 0 { names.push_unique(lower.quota) }
+    period = tables.period_on(lower.quota, shipment.date) else continue
+    if quotas[period].remaining > 0 { periods.push_unique(period) }
   }
 
-  has_other_quota = quotas.any((name, quota) => quota.remaining > 0 and not names.has(name))
-  QuotasAtStake { names, may_need_others: has_unknown_goods and has_other_quota }
+  may_need_others = has_unknown_goods and tables.calendars.any((_, calendar) => {
+    calendar.periods.on(shipment.date)?.value is some(period)
+      and quotas[period].remaining > 0
+      and not periods.has(period)
+  })
+
+  QuotasAtStake { periods, may_need_others }
 }
 
 fn assess_line(
@@ -299,7 +344,7 @@ fn assess_line(
   value: Fraction,
   date: Date,
   tables: Tables,
-  edit quotas: Map<Text, Quota>,
+  edit quotas: Map<Period, Quota>,
 ) -> AssessedLine {
   proved require have_no_draw_after(quotas, date)
   claim have_no_draw_after(quotas, date)
@@ -328,7 +373,8 @@ fn assess_line(
     duty_without_quota: none,
   }
 
-  edit balance = quotas[lower.quota]
+  period = tables.period_on(lower.quota, date) else panic("a line with no period is refused")
+  edit balance = quotas[period]
   available = balance.remaining
   draw = balance.draw(date, line.quantity)
   assessed =
@@ -337,7 +383,7 @@ fn assess_line(
   AssessedLine {
     assessed,
     scopes,
-    quota_use: QuotaUse { quota: lower.quota, available, draw },
+    quota_use: QuotaUse { period, available, draw },
     duty_without_quota: if is_dearer { ordinary.duty.amount } else { none },
   }
 }

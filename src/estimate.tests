@@ -1,9 +1,10 @@
+import ./helpers { undated }
 import ./working
 
 // Each kilogram is worth 1. Cheese and curd share a quota of 100 kg, inside which they pay 10% and
 // not 50%. Whey has a quota that costs more than it saves.
 fn estimate_of(shipment_rows: Str, lines: [(Str, Str, Int, Str)]) -> Estimate {
-  quotas = quota.read("quota,balance,unit\nDAIRY,100,kg\nWHEY,100,kg")
+  quota.Quotas { calendars, balances } = quota.read("quota,balance,unit\nDAIRY,100,kg\nWHEY,100,kg")
   listings = listing.read(
     """
       code,percent,per_unit,unit,quota
@@ -15,7 +16,7 @@ fn estimate_of(shipment_rows: Str, lines: [(Str, Str, Int, Str)]) -> Estimate {
       whey,,1,kg,WHEY
       milk,,1,l,
       """,
-    quotas,
+    calendars,
   )
   var shipments =
     shipment.read("shipment,date,freight,freight_currency,freight_by\n{shipment_rows}")
@@ -25,8 +26,14 @@ fn estimate_of(shipment_rows: Str, lines: [(Str, Str, Int, Str)]) -> Estimate {
   }
 
   shipment.add_invoices(edit shipments, invoices)
-  tables = Tables { rules: rulebook.read("duty in USD"), rates: exchange.read("", "USD"), listings }
-  Estimate(shipments.values(), tables, quotas)
+  tables = Tables {
+    rules: rulebook.read("duty in USD"),
+    rates: exchange.read("", "USD"),
+    listings,
+    calendars,
+  }
+
+  Estimate(shipments.values(), tables, balances)
 }
 
 // Each shipment's line duties, or the reasons for refusing it.
@@ -47,7 +54,7 @@ test "earlier imports get the quota first, however they're listed" {
     ("A", "cheese", 60, "USD"),
   ])
   expect found.outline() == "A 6; B 14; C 30"
-  expect found.quotas["DAIRY"].remaining == 0
+  expect found.quotas[undated("DAIRY")].remaining == 0
 }
 
 test "on one day, the order of the shipments decides, and then the order of the lines" {
@@ -75,8 +82,8 @@ test "a refused shipment has all its reasons given, and draws no quota" {
       + "; B 10; C line 2 has the code jam, which isn't in the tariff table"
   expect found.refused_count() == 2
   expect found.outcomes[0].1 is :refused(_, quotas)
-    and quotas == QuotasAtStake { names: ["DAIRY"], may_need_others: true }
-  expect found.outcomes[2].1 is :refused(_, later) and later.names.is_empty()
+    and quotas == QuotasAtStake { periods: [undated("DAIRY")], may_need_others: true }
+  expect found.outcomes[2].1 is :refused(_, later) and later.periods.is_empty()
 }
 
 test "a quota that costs more than the ordinary tariff is drawn, and pointed out" {

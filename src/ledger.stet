@@ -10,67 +10,69 @@ spec fn all_lines(outcomes: [(Shipment, Outcome)]) -> [AssessedLine] {
   outcomes.flat_map(pair => pair.1.lines())
 }
 
-// How much of these lines is charged at the named quota's tariff.
-spec fn inside(lines: [AssessedLine], name: Str) -> Int {
+// How much of these lines is charged at a quota's tariff, out of this period.
+spec fn inside(lines: [AssessedLine], period: Period) -> Int {
   claim result >= 0
 
-  lines.sum(line => if line.quota_use is some(used) and used.quota == name {
+  lines.sum(line => if line.quota_use is some(used) and used.period == period {
     Int(used.draw.inside)
   } else {
     0
   })
 }
 
-// How much of these lines asked for the named quota, and is charged at the ordinary tariff.
-spec fn over(lines: [AssessedLine], name: Str) -> Int {
+// How much of these lines asked for this period of a quota, and is charged at the ordinary tariff.
+spec fn over(lines: [AssessedLine], period: Period) -> Int {
   claim result >= 0
 
-  lines.sum(line => if line.quota_use is some(used) and used.quota == name {
+  lines.sum(line => if line.quota_use is some(used) and used.period == period {
     Int(used.draw.over)
   } else {
     0
   })
 }
 
-spec fn left(quotas: Map<Text, Quota>, name: Str) -> Int {
-  if quotas.get(name) is some(quota) { Int(quota.remaining) } else { 0 }
+spec fn left(quotas: Map<Period, Quota>, period: Period) -> Int {
+  if quotas.get(period) is some(quota) { Int(quota.remaining) } else { 0 }
 }
 
-spec fn opening(quotas: Map<Text, Quota>, name: Str) -> Quantity? { quotas.get(name)?.opening }
+spec fn opening(quotas: Map<Period, Quota>, period: Period) -> Quantity? {
+  quotas.get(period)?.opening
+}
 
 // Whether these lines, and nothing else, took the quotas from `before` to `after`, and none of them
-// went over a quota that has anything left.
+// went over a period that has anything left.
 spec fn account_for(
   lines: [AssessedLine],
-  before: Map<Text, Quota>,
-  after: Map<Text, Quota>,
+  before: Map<Period, Quota>,
+  after: Map<Period, Quota>,
 ) -> Bool {
-  every name: Text {
-    left(after, name) == left(before, name) - inside(lines, name)
-      and opening(after, name) == opening(before, name)
-      and (over(lines, name) == 0 or left(after, name) == 0)
+  every period: Period {
+    left(after, period) == left(before, period) - inside(lines, period)
+      and opening(after, period) == opening(before, period)
+      and (over(lines, period) == 0 or left(after, period) == 0)
   }
 }
 
-// Whether each line was offered just what the lines before it had left of its quota.
-spec fn take_turns(lines: [AssessedLine], before: Map<Text, Quota>) -> Bool {
+// Whether each line was offered just what the lines before it had left of its period.
+spec fn take_turns(lines: [AssessedLine], before: Map<Period, Quota>) -> Bool {
   every i, line in lines {
     if line.quota_use is some(used) {
-      Int(used.available) == left(before, used.quota) - inside(lines[..i], used.quota)
+      Int(used.available) == left(before, used.period) - inside(lines[..i], used.period)
     }
   }
 }
 
-spec fn have_no_draw_after(quotas: Map<Text, Quota>, date: Date) -> Bool {
+spec fn have_no_draw_after(quotas: Map<Period, Quota>, date: Date) -> Bool {
   every _, quota in quotas { quota.has_no_draw_after(date) }
 }
 
 proof fn one_after_another(
   first: [AssessedLine],
   second: [AssessedLine],
-  start: Map<Text, Quota>,
-  middle: Map<Text, Quota>,
-  end: Map<Text, Quota>,
+  start: Map<Period, Quota>,
+  middle: Map<Period, Quota>,
+  end: Map<Period, Quota>,
 ) {
   require take_turns(first, start), account_for(first, start, middle)
   require take_turns(second, middle), account_for(second, middle, end)

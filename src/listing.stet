@@ -3,7 +3,7 @@ import csv
 import time { Date }
 import ./days { Days }
 import ./fraction { Fraction }
-import ./quota { Quota }
+import ./quota { Calendar }
 import ./sheet { Name, Row }
 import ./tariff { Tariff }
 import ./timeline { Dated, Timeline }
@@ -104,7 +104,7 @@ Entry is csv.Csv
 
 // Whether each quota that a listing names has a balance, in the unit that the listing demands of a
 // line. So litres can't be drawn from a quota of kilograms.
-pub spec fn match_quotas(listings: Map<Text, Listing>, quotas: Map<Text, Quota>) -> Bool {
+pub spec fn match_quotas(listings: Map<Text, Listing>, quotas: Map<Text, Calendar>) -> Bool {
   every _, listing in listings {
     every _, dated in listing.in_quota {
       every row in dated.entries {
@@ -115,7 +115,7 @@ pub spec fn match_quotas(listings: Map<Text, Listing>, quotas: Map<Text, Quota>)
 }
 
 // Returns the listings by code.
-pub fn read(text: Str, quotas: Map<Text, Quota>) -> Map<Text, Listing> {
+pub fn read(text: Str, quotas: Map<Text, Calendar>) -> Map<Text, Listing> {
   claim if succeeds { match_quotas(result, quotas) }
 
   rows = sheet.rows<Entry>(text, optional: [["origin"], days.columns])

@@ -5,7 +5,7 @@ const dated = "{plain},first_day,last_day"
 const by_origin = "{plain},origin"
 
 fn table_of(rows: Str, heading: Str = plain) -> Map<Text, Listing> {
-  read("{heading}\n{rows}", quota.read("quota,balance,unit\nQ,10,kg\nLITRES,10,l"))
+  read("{heading}\n{rows}", quota.read("quota,balance,unit\nQ,10,kg\nLITRES,10,l").calendars)
 }
 
 fn mistake_in(rows: Str, heading: Str = plain) -> Text {

@@ -48,10 +48,11 @@ fn estimate_folder(folder: Path) -> Estimate {
   rules = parse_file(folder, :rules, text => rulebook.read(text))
   rates = parse_file(folder, :rates, text => exchange.read(text, rules.currency))
   quotas = parse_file(folder, :quotas, text => quota.read(text))
-  listings = parse_file(folder, :tariffs, text => listing.read(text, quotas))
+  listings = parse_file(folder, :tariffs, text => listing.read(text, quotas.calendars))
   var shipments = parse_file(folder, :shipments, text => shipment.read(text))
   parse_file(folder, :invoices, text => shipment.add_invoices(edit shipments, text))
-  Estimate(shipments.values(), Tables { rules, rates, listings }, quotas)
+  tables = Tables { rules, rates, listings, calendars: quotas.calendars }
+  Estimate(shipments.values(), tables, quotas.balances)
 }
 
 fn main() -> u8 {

@@ -43,12 +43,27 @@ fn check_case(files: [(Str, [u8])], exit_code: u8 = 0) {
 
 const dated_tariffs: [(Str, [u8])] = embed "../test/cases/dated_tariffs/"
 const origins: [(Str, [u8])] = embed "../test/cases/origins/"
+const quota_periods: [(Str, [u8])] = embed "../test/cases/quota_periods/"
+const lapsed_rows: [(Str, [u8])] = embed "../test/cases/lapsed_rows/"
+const refusals: [(Str, [u8])] = embed "../test/cases/refusals/"
 
 test "a line is charged by the row that covers its import date" with scenarios {
   check_case(dated_tariffs)
 }
 
 test "an origin's own rows come before the general ones" with scenarios { check_case(origins) }
+
+test "a line draws only on the period that covers its date" with scenarios {
+  check_case(quota_periods)
+}
+
+test "once an origin's own row ends, the general ones apply" with scenarios {
+  check_case(lapsed_rows)
+}
+
+test "a line that lacks an origin, a row or a period is refused" with scenarios {
+  check_case(refusals, exit_code: 1)
+}
 
 test "rates and quotas can be left out when nothing needs them" with scenarios {
   with_example(["rates.csv", "quotas.csv"], () => {
@@ -206,6 +221,21 @@ test "rows that share a day are a mistake, even if no line needs them" with scen
       exit_code: 2,
       stderr: "duty: tariffs.csv: line 4: 0406.90 already has an ordinary tariff for origin NZ "
         + "from 2027-06-30 to 2027-06-30\n",
+    }
+  })
+}
+
+test "so are periods that share a day" with scenarios {
+  with_example([], () => {
+    write_file(
+      "job/quotas.csv",
+      "quota,balance,unit,first_day,last_day\n"
+        + "CHEESE,100,kg,2027-01-01,\nCHEESE,100,kg,2028-01-01,2028-12-31\n",
+    )
+    expect run_command("job") == CommandResult {
+      exit_code: 2,
+      stderr: "duty: quotas.csv: line 3: quota CHEESE is listed twice "
+        + "from 2028-01-01 to 2028-12-31\n",
     }
   })
 }

@@ -1,17 +1,18 @@
-import ./helpers { day, units }
+import ./helpers { day, undated, units }
 
 const heading = "quota,balance,unit\n"
+const dated = "quota,balance,unit,first_day,last_day\n"
 
-fn mistake_in(rows: Str) -> Text {
-  _ = read(heading + rows) catch e { return "{e}" }
+fn mistake_in(rows: Str, columns: Str = heading) -> Text {
+  _ = read(columns + rows) catch e { return "{e}" }
   "no mistake"
 }
 
 // Draws each quantity in turn from a balance of 100.5, and says how each was divided.
 fn draws_of(quantities: Str) -> Text {
-  var quotas = read(heading + "CHEESE,100.5,kg"), divided = List<Text>()
+  var quotas = read(heading + "CHEESE,100.5,kg").balances, divided = List<Text>()
   for word in quantities.words() {
-    draw = quotas["CHEESE"].draw(day("2027-01-10"), units(word))
+    draw = quotas[undated("CHEESE")].draw(day("2027-01-10"), units(word))
     divided.push("{draw.inside}+{draw.over}")
   }
 
@@ -33,4 +34,20 @@ test "a quota has one balance, which is kept exactly or refused" {
   expect mistake_in("A,{each("-1", "0.0000001", "9223372036855", "")},kg")
     == "line 2: balance: must be a number from 0 to 9223372036854, "
       + "in plain digits with at most 6 decimal places"
+}
+
+test "periods keep the file's order, and can't be mistaken for a quota with the same words" {
+  quotas = read(dated + "A,1,kg,2027-01-01,\nA (from 2027-01-01),2,l,,\nA,3,kg,,2026-12-31")
+  expect quotas.balances.map((period, quota) => "{period} {quota.opening}")
+    == ["A (from 2027-01-01) 1", "A (from 2027-01-01) 2", "A (until 2026-12-31) 3"]
+}
+
+test "a quota's periods can't share a day, or differ in unit" {
+  expect mistake_in("A,1,kg,2027-01-01,\nA,1,kg,2028-01-01,2028-12-31", dated)
+    == "line 3: quota A is listed twice from 2028-01-01 to 2028-12-31"
+  expect mistake_in("A,1,kg,2027-01-01,\nA,1,l,,2026-12-31", dated)
+    == "line 3: another period of quota A is counted in kg, so this has to be too"
+  expect mistake_in("A,1,kg,2027-01-01,2026-12-31", dated) == "line 2: last_day is before first_day"
+  expect mistake_in("A,1,kg,", "quota,balance,unit,last_day\n")
+    == "line 2: first_day: there's no column with this name"
 }

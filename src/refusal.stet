@@ -12,6 +12,7 @@ pub type Reason =
   | no_tariff(line: Int, code: Text)
   | no_origin(line: Int, code: Text)
   | no_row(line: Int, code: Text, origin: Text?, date: Date)
+  | no_period(line: Int, quota: Text, date: Date)
   | wrong_unit(line: Int, unit: Text, needed: Text)
 
 pub data Refused { reasons: List<Reason> }
@@ -29,6 +30,8 @@ pub Reason is Shown {
       :no_row(line, code, some(origin), date) =>
         "line {line} has no tariff for {code} from {origin} on {date}"
       :no_row(line, code, none, date) => "line {line} has no tariff for {code} on {date}"
+      :no_period(line, quota, date) =>
+        "line {line} needs quota {quota}, which has no balance for {date}"
       :wrong_unit(line, unit, needed) =>
         "line {line} is counted in {unit}, but its tariff or quota is counted in {needed}"
     }

@@ -36,8 +36,8 @@ fn summary(estimate: Estimate) -> Text {
 
 fn quota_summary(estimate: Estimate) -> Text {
   var rows: List<List<Text>> = [["Quota", "Unit", "Opening", "Drawn", "Left"]]
-  for name, quota in estimate.quotas {
-    rows.push([name, quota.unit, "{quota.opening}", "{quota.drawn()}", "{quota.remaining}"])
+  for period, quota in estimate.quotas {
+    rows.push(["{period}", quota.unit, "{quota.opening}", "{quota.drawn()}", "{quota.remaining}"])
   }
 
   unicode.format_table(rows, [:left, :left, :right, :right, :right])

@@ -97,7 +97,8 @@ pub spec fn is_obstacle(reason: Reason, shipment: Shipment, rates: Rates, rules:
       and every line in lines { line.weight is some(weight) and weight.top() == 0 }
     :nothing_to_spread_by(:value) => shipment.freight?.basis == :value
       and every line in lines { is_worthless(line, shipment, rates, rules) }
-    :no_tariff(_, _) | :no_origin(_, _) | :no_row(_, _, _, _) | :wrong_unit(_, _, _) => false
+    :no_tariff(_, _) | :no_origin(_, _) | :no_row(_, _, _, _) => false
+    :no_period(_, _, _) | :wrong_unit(_, _, _) => false
   }
 }
 

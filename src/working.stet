@@ -32,9 +32,9 @@ pub fn show(shipment: Shipment, outcome: Outcome) -> Text {
     :assessed(assessment) => page.add_assessment(shipment, assessment)
     :refused(reasons, quotas) => {
       for reason in reasons { page.line("  REFUSED: {reason}") }
-      for quota in quotas.names {
+      for period in quotas.periods {
         page.line(
-          "  It has drawn nothing from quota {quota}. Once it does, later shipments may pay more."
+          "  It has drawn nothing from quota {period}. Once it does, later shipments may pay more."
         )
       }
 
@@ -109,7 +109,7 @@ fn Page.add_duty(edit self, line: Line, value: Fraction, found: AssessedLine) {
 
   if found.quota_use is some(used) {
     division = "{used.draw.inside} inside it, {used.draw.over} over"
-    @step("Quota", "{used.quota} had {used.available} {line.unit} left: {division}")
+    @step("Quota", "{used.period} had {used.available} {line.unit} left: {division}")
   }
 
   assessed = found.assessed

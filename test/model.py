@@ -29,7 +29,12 @@ COLUMNS = {
     "shipments": "shipment date freight freight_currency freight_by",
     "invoices": "shipment item code quantity unit weight value currency",
 }
-OPTIONAL = {"tariffs": "origin first_day last_day", "invoices": "origin"}
+OPTIONAL = {
+    "quotas": "first_day last_day",
+    "tariffs": "origin first_day last_day",
+    "invoices": "origin",
+}
+Period = namedtuple("Period", f"{COLUMNS['quotas']} {OPTIONAL['quotas']}", defaults=[None] * 2)
 Row = namedtuple("Row", f"{COLUMNS['tariffs']} {OPTIONAL['tariffs']}", defaults=[None] * 3)
 Shipment = namedtuple("Shipment", COLUMNS["shipments"])
 Line = namedtuple("Line", COLUMNS["invoices"] + " origin", defaults=[None])
@@ -119,7 +124,10 @@ def vary(job, rng):
                 tariffs += rows(code, origin, is_quota) if code != "D" or not is_quota else []
     job["invoices"] = [(*line, rng.choice([None] + ["NZ", "FR", "CH"] * 3))
                        for line in job["invoices"]]
-    job["tariffs"], job["optional"] = rng.sample(tariffs, len(tariffs)), OPTIONAL
+    periods = [(name, F(rng.randint(0, 20)), "kg", *days) for name in "PQ" for days in stretches(rng)]
+    job["tariffs"] = rng.sample(tariffs, len(tariffs))
+    job["quotas"] = rng.sample(periods, len(periods))
+    job["optional"] = OPTIONAL
 
 
 def write(job):
@@ -166,12 +174,16 @@ def days_of(row):
     return f"until {row.last_day}" if row.last_day else ""
 
 
+def called(period):
+    return f"{period.quota} ({days_of(period)})" if days_of(period) else period.quota
+
+
 class Model:
     """Methods that work out an amount return it with the arithmetic that the report should give."""
 
     def __init__(self, job):
         self.job = job
-        self.left = {name: balance for name, balance, _ in job["quotas"]}
+        self.left = {Period(*row): row[1] for row in job["quotas"]}
         self.report, self.errors = [], []
 
     def step(self, label, arithmetic):
@@ -240,6 +252,9 @@ class Model:
             return rows[None, False], rows.get((line.origin, True)) or rows.get((None, True))
         return None, None
 
+    def period(self, row, date):
+        return next((p for p in self.left if p.quota == row.quota and covers(p, date)), None)
+
     def reasons(self, shipment, lines):
         if not lines:
             return ["it has no invoice lines"]
@@ -253,13 +268,17 @@ class Model:
                 found = [f"the freight can't be spread by {basis}, since every line's {basis} is 0"]
         for n, line in enumerate(lines, 1):
             tariffs = self.tariffs(line.code)
+            ordinary, lower = self.choose(line, shipment.date)
             if not tariffs:
                 found.append(f"line {n} has the code {line.code}, which isn't in the tariff table")
             elif self.lacks_origin(line, shipment.date):
                 found.append(f"line {n} has no origin, but the tariff for {line.code} depends on it")
-            elif not self.choose(line, shipment.date)[0]:
+            elif not ordinary:
                 origin = f" from {line.origin}" if line.origin else ""
                 found.append(f"line {n} has no tariff for {line.code}{origin} on {shipment.date}")
+            elif lower and not self.period(lower, shipment.date):
+                found.append(f"line {n} needs quota {lower.quota}, "
+                             f"which has no balance for {shipment.date}")
             if line.unit != "kg" and any(row.quota or row.unit for row in tariffs):
                 found.append(f"line {n} is counted in {line.unit}, "
                              "but its tariff or quota is counted in kg")
@@ -295,12 +314,12 @@ class Model:
                     self.step(label, ", ".join(filter(None, [origin, days_of(row)])))
         duty, steps = self.charge(line, value, [("", line.quantity, ordinary)])
         if lower:
-            quota = lower.quota
-            inside = min(line.quantity, self.left[quota])
+            period = self.period(lower, date)
+            inside = min(line.quantity, self.left[period])
             over = line.quantity - inside
-            self.step("Quota", f"{quota} had {shown(self.left[quota], 0)} kg left: "
+            self.step("Quota", f"{called(period)} had {shown(self.left[period], 0)} kg left: "
                                f"{shown(inside, 0)} inside it, {shown(over, 0)} over")
-            self.left[quota] -= inside
+            self.left[period] -= inside
             parts = [(" inside", inside, lower), (" over", over, ordinary)]
             without = duty
             duty, steps = self.charge(line, value, [part for part in parts if part[1] > 0])
@@ -345,13 +364,14 @@ class Model:
         self.report += [f"  REFUSED: {reason}" for reason in reasons]
         self.errors += [f"duty: {shipment.shipment} is refused: {reason}" for reason in reasons]
         choices = [self.choose(line, shipment.date) for line in lines]
-        named = dict.fromkeys(lower.quota for _, lower in choices if lower)
-        for quota in named:
-            if self.left.get(quota):
-                self.report.append(f"  It has drawn nothing from quota {quota}. "
+        named = dict.fromkeys(self.period(lower, shipment.date) for _, lower in choices if lower)
+        for period in named:
+            if self.left.get(period):
+                self.report.append(f"  It has drawn nothing from quota {called(period)}. "
                                    "Once it does, later shipments may pay more.")
         is_known = lines and all(ordinary for ordinary, _ in choices)
-        if not is_known and any(left for quota, left in self.left.items() if quota not in named):
+        others = [p for p in self.left if covers(p, shipment.date) and p not in named]
+        if not is_known and any(self.left[period] for period in others):
             self.report.append("  Not all of its goods are known. "
                                "If they need a quota, later shipments may pay more.")
 
@@ -374,9 +394,9 @@ class Model:
             self.report.append("")
         rows.append(["Total", f"without {refused} refused" if refused else "", shown(total)])
         quotas = [["Quota", "Unit", "Opening", "Drawn", "Left"]]
-        for name, opening, unit in self.job["quotas"]:
-            left = self.left[name]
-            quotas.append([name, unit, *(shown(x, 0) for x in [opening, opening - left, left])])
+        for period, left in self.left.items():
+            amounts = [period.balance, period.balance - left, left]
+            quotas.append([called(period), period.unit, *(shown(x, 0) for x in amounts)])
         self.report += table(rows, 2) + [""] + table(quotas, 2)
         return self.report, self.errors, 1 if refused else 0
 
@@ -399,6 +419,7 @@ NEEDED = dict.fromkeys(["REFUSED", "Value inside", "Freight share", "Note  ", "R
 NEEDED |= dict.fromkeys([
     "any origin, from", "any origin, until", "has no tariff for", "has no origin", "from NZ on",
     "Tariff         origin", "Quota tariff   origin", "Quota tariff   any origin",
+    "has no balance for", ") had", "). Once it does",
 ], 100)
 NEEDED |= dict.fromkeys([
     "no invoice lines", "none for any date", ": the next one", ", and the next one",

@@ -1,0 +1,3 @@
+quota,balance,unit,first_day,last_day
+CHEESE,100,kg,2027-01-01,2027-12-31
+CHEESE,500,kg,,2026-12-31

@@ -2,6 +2,7 @@
 """Runs $PROGRAM on 100,000 invoice lines, with ten years of daily rates.
 
 Nothing is rounded and the rates are divided by, which makes the exact totals as long as they get.
+The last run has many origins, and a tariff row and a quota period for every day.
 """
 import datetime
 import os
@@ -44,3 +45,23 @@ for count in [LINES // 5, 1]:
     assert report.count("    Line duty") == LINES
     assert report.count("    Value inside") == 100
     assert [line.split()[-2:] for line in report.splitlines()[-100:]] == [["100000", "0"]] * 100
+
+# One code has all the rows, so a search through them for each line or each row would take minutes.
+ORIGINS = [f"O{n}" for n in range(30)]
+write("quotas.csv", "quota,balance,unit,first_day,last_day",
+      [f"{origin},1,kg,{day},{day}" for day in reversed(DAYS) for origin in ORIGINS])
+write("tariffs.csv", "code,percent,per_unit,unit,quota,origin,first_day,last_day",
+      [f"C,{n},,,,{origin},{day},{day}" for n, day in enumerate(DAYS) for origin in ORIGINS]
+      + [f"C,0,,,{origin},{origin},," for origin in ORIGINS])
+imports = [(rng.randrange(len(DAYS)), rng.choice(ORIGINS)) for _ in range(LINES)]
+write("shipments.csv", "shipment,date,freight,freight_currency,freight_by",
+      [f"S{n},{DAYS[day]},0,," for n, (day, _) in enumerate(imports)])
+write("invoices.csv", "shipment,item,code,quantity,unit,weight,value,currency,origin",
+      [f"S{n},goods,C,1,kg,,100,USD,{origin}" for n, (_, origin) in enumerate(imports)])
+report = subprocess.run([os.environ["PROGRAM"], "job"], capture_output=True, check=True,
+                        encoding="utf-8", timeout=300).stdout
+
+# Each period lets one line in free, and any other pays the number of its day.
+total = sum(day for day, _ in imports) - sum(day for day, _ in set(imports))
+assert [line.split() for line in report.splitlines() if line.startswith("Total")] == [
+    ["Total", f"{total}.00"]]

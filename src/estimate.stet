@@ -1,6 +1,6 @@
 // Estimates a batch of shipments in order of import date, which is the order that they get quota
 // in.
-part ledger
+part ledger, misuse
 
 import time { Date }
 import ./exchange { Rates }
@@ -140,6 +140,11 @@ spec fn AssessedLine.is_of(self, line: Line, date: Date, tables: Tables) -> Bool
   opaque
 
   choice = tables.listings.get(line.code)?.applying(line.origin, date) else return false
+  if @scopes is some(named)
+      and (named.ordinary != choice.ordinary.scope or named.in_quota != choice.in_quota?.scope) {
+    return false
+  }
+
   ordinary = choice.ordinary.terms
   parts = @assessed.charges
   lower = choice.in_quota?.terms
@@ -180,6 +185,11 @@ pub fn Estimate.new(
 
   claim take_turns(all_lines(result.outcomes), old quotas)
   claim account_for(all_lines(result.outcomes), old quotas, result.quotas)
+
+  // Nobody pays another origin's tariff or another day's, or uses up another day's quota.
+  claim every (shipment, outcome) in result.outcomes {
+    outcome.uses_own_rows(shipment, tables, old quotas)
+  }
 
   // No more is charged at a quota's tariff than each period's balance allows.
   claim every period, balance in old quotas {
@@ -226,6 +236,12 @@ pub fn Estimate.new(
     outcome = decide(shipment, tables, edit quotas)
     proof one_after_another(all_lines(outcomes), outcome.lines(), old quotas, before, quotas)
     outcomes.push((shipment, outcome))
+  }
+
+  prove every (shipment, outcome) in outcomes {
+    outcome.uses_own_rows(shipment, tables, old quotas)
+  } by {
+    no_misuse(shipment, outcome, tables, old quotas)
   }
 
   Estimate { currency: tables.rules.currency, outcomes, quotas }

@@ -50,6 +50,18 @@ pub spec fn Listing.applying(self, origin: Text?, date: Date) -> Choice? {
   }
 }
 
+// Whether some row has this tariff, covers the date, and is general or for this origin.
+pub spec fn Listing.offers(self, tariff: Tariff, origin: Text?, date: Date) -> Bool {
+  any named, dated in @ordinary {
+    (named is none or named == origin)
+      and any row in dated.entries { row.days.covers(date) and row.value == tariff }
+  }
+    or any named, dated in @in_quota {
+      (named is none or named == origin)
+        and any row in dated.entries { row.days.covers(date) and row.value.tariff == tariff }
+    }
+}
+
 pub fn Listing.choose(self, origin: Text?, date: Date) -> Choice {
   claim if @lacks_origin(origin, date) {
     fails NoChoice.needs_origin

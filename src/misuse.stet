@@ -1,0 +1,79 @@
+// The terms in which estimate.stet claims that no line gets a tariff or a quota that isn't its own.
+// They go by the tables' rows, and not by the rule for choosing among them. Nothing here runs.
+part of estimate
+
+spec fn Outcome.uses_own_rows(
+  self,
+  shipment: Shipment,
+  tables: Tables,
+  quotas: Map<Period, Quota>,
+) -> Bool {
+  opaque
+
+  every i, found in @lines() {
+    shipment.lines.get(i) is some(line)
+      and found.pays_own_tariffs(line, shipment.date, tables)
+      and found.draws_own_period(line, shipment.date, quotas)
+  }
+}
+
+spec fn AssessedLine.pays_own_tariffs(self, line: Line, date: Date, tables: Tables) -> Bool {
+  tables.listings.get(line.code) is some(listed)
+    and every part in @assessed.charges { listed.offers(part.tariff, line.origin, date) }
+}
+
+// Whether any period that the line drew on is in the line's unit, and is the only one of its quota
+// that covers the date.
+spec fn AssessedLine.draws_own_period(
+  self,
+  line: Line,
+  date: Date,
+  quotas: Map<Period, Quota>,
+) -> Bool {
+  used = @quota_use else return true
+  quotas.get(used.period)?.unit == line.unit and every period, _ in quotas {
+    if period.quota == used.period.quota { period.days.covers(date) == (period == used.period) }
+  }
+}
+
+proof fn no_misuse(
+  shipment: Shipment,
+  outcome: Outcome,
+  tables: Tables,
+  quotas: Map<Period, Quota>,
+) {
+  require outcome.is_of(shipment, tables), quota.agree(tables.calendars, quotas)
+  require listing.match_quotas(tables.listings, tables.calendars)
+  claim outcome.uses_own_rows(shipment, tables, quotas)
+
+  :assessed(found) = outcome else return
+  prove every i, line in shipment.lines {
+    found.lines[i].pays_own_tariffs(line, shipment.date, tables)
+  } by {
+    own_tariffs(found.lines[i], line, shipment.date, tables)
+  }
+
+  prove every i, line in shipment.lines {
+    found.lines[i].draws_own_period(line, shipment.date, quotas)
+  } by {
+    own_period(found.lines[i], line, shipment.date, tables, quotas)
+  }
+}
+
+proof fn own_tariffs(found: AssessedLine, line: Line, date: Date, tables: Tables) {
+  require found.is_of(line, date, tables)
+  claim found.pays_own_tariffs(line, date, tables)
+}
+
+proof fn own_period(
+  found: AssessedLine,
+  line: Line,
+  date: Date,
+  tables: Tables,
+  quotas: Map<Period, Quota>,
+) {
+  require found.is_of(line, date, tables), has_tariff(line, date, tables)
+  require quota.agree(tables.calendars, quotas),
+    listing.match_quotas(tables.listings, tables.calendars)
+  claim found.draws_own_period(line, date, quotas)
+}

@@ -1,8 +1,8 @@
 # duty
 
 Estimates the import duty on shipments before you file them. It spreads freight over the invoice
-lines, converts currencies at the import date's rate, splits a line where its quota runs out, and
-prints the arithmetic.
+lines, converts currencies at the import date's rate, chooses each line's tariff by its origin and
+that date, splits a line where its quota runs out, and prints the arithmetic.
 
     stet build -o tmp/duty
     tmp/duty example
@@ -29,8 +29,9 @@ rate, to show a refusal.
 | 2 | A file is missing or has a mistake, which is named with its line. Nothing was estimated. |
 | 3 | The report could not be written in full. |
 
-A shipment is refused if it needs an exchange rate, a tariff or a weight that isn't there, if a line
-is counted in another unit than its tariff or quota, or if there's nothing to spread its freight by.
+A shipment is refused if it needs an exchange rate, a tariff, a quota's period, an origin or a
+weight that isn't there, if a line is counted in another unit than its code's tariffs or quotas, or
+if there's nothing to spread its freight by.
 
 ## The folder
 Start from a copy of [example/](example). No file is ever changed, so put all the shipments that
@@ -38,21 +39,50 @@ compete for a quota in one folder. You can leave out rates.csv and quotas.csv if
 Only that folder is read, so a file in it can't be a link to one outside.
 
 The CSV files are UTF-8, with commas and a row of headings. Each needs all of its columns, in any
-order, and may have others. Write dates as 2027-01-31, and numbers as 1234.56.
+order, and may have others. The optional ones count as blank if they're left out, but a file that
+has one of `first_day` and `last_day` needs both. Check how you spell their headings, since a column
+with an unknown heading is ignored. Write dates as 2027-01-31, and numbers as 1234.56.
 
 | File | Columns | Notes |
 |-|-|-|
 | shipments.csv | `shipment`, `date`, `freight`, `freight_currency`, `freight_by` | `date` is the import date. `freight_by` is `weight` or `value`. If `freight` is 0, the last two may be blank. |
-| invoices.csv | `shipment`, `item`, `code`, `quantity`, `unit`, `weight`, `value`, `currency` | `value` and `weight` are for the whole line. `weight` is in any one unit, and may be blank unless freight goes by it. |
-| tariffs.csv | `code`, `percent`, `per_unit`, `unit`, `quota` | Give `percent`, `per_unit` or, for a compound tariff, both. `per_unit` is in the duty currency, and needs a `unit`. A code's ordinary row leaves `quota` blank. A second row that names a quota has the tariff inside it. Codes may share a quota. |
+| invoices.csv | `shipment`, `item`, `code`, `quantity`, `unit`, `weight`, `value`, `currency`, and optionally `origin` | `value` and `weight` are for the whole line. `weight` is in any one unit, and may be blank unless freight goes by it. |
+| tariffs.csv | `code`, `percent`, `per_unit`, `unit`, `quota`, and optionally `origin`, `first_day`, `last_day` | Give `percent`, `per_unit` or, for a compound tariff, both. `per_unit` is in the duty currency, and needs a `unit`. An ordinary row leaves `quota` blank, and every code needs one. A quota row names a quota, and has the tariff inside it. Codes and origins may share a quota. |
 | rates.csv | `first_day`, `last_day`, `base`, `quote`, `rate` | 1 `base` is worth `rate` of `quote`, on both days and between them. Either one has to be the duty currency. A currency's rates may leave gaps, but may not overlap. |
-| quotas.csv | `quota`, `balance`, `unit` | `balance` is what's left before the earliest shipment. |
+| quotas.csv | `quota`, `balance`, `unit`, and optionally `first_day`, `last_day` | Each row is a period of its quota. `balance` is what's left of that period before the earliest shipment. |
 
 **Two typing slips are valid CSV, and are read as they stand, with no warning:**
 - Don't use ditto marks ("). Two of them in a column make one quoted cell, so two invoice lines
   become one, and the duty on one of them is lost.
 - Don't use a decimal comma. A rate that's typed as 1,1 is read as 1, if the row leaves room for the
   rest in a spare column.
+
+## Origins, days and periods
+A tariff row or a quota's period covers its first and last days and those between, and a blank day
+means no limit. Origins match exactly, and a tariff row with a blank origin is general. Of a code's
+rows, only those that cover the import date count:
+- If the line's origin has its own ordinary row, that's used, with that origin's quota row if there
+  is one, but never the general quota row.
+- Otherwise the general ordinary row is used, with the origin's quota row, or failing that any
+  general quota row.
+- A line with no origin is refused if a row that counts names one.
+
+A line draws only on the period of its quota that covers its import date, and nothing carries over.
+Where a code's rows have origins or days, the report says which were chosen, as in
+[this case](test/cases/lapsed_rows):
+
+    Line 1: Tomatoes, code 0702.00, origin MA, 400 kg
+      Goods          800.00 USD
+      Customs value  800.00
+      Tariff         any origin
+      Quota tariff   any origin, until 2027-04-30
+      Quota          TOMATO (from 2027-01-01) had 1000 kg left: 400 inside it, 0 over
+      Charge inside  800.00 × 5% = 40.00
+      Line duty      40.00
+
+It's a mistake for two ordinary rows, or two quota rows, of one code and origin to share a day, and
+for two periods of a quota to share a day or differ in unit. A code's rows and quotas may name only
+one unit between them, which binds all of its lines.
 
 ## Rounding
 rules.txt names the duty currency, and says where to round. **An amount that has no rule stays
@@ -87,32 +117,41 @@ estimate, before it's printed. They meet in the claims on `Estimate.new`, in src
 - A share of either kind is exactly in proportion, or with a rule, less than one step away. It's
   then a whole number of steps, but for the one that carries an odd piece. What weighs nothing gets
   nothing.
-- A line pays its quota's tariff on as much as the lines before it have left, and its code's
-  ordinary tariff on the rest. It's counted in the same unit as the quota.
-- The quantities charged at a quota's tariff, and what's left of it, add up to its opening balance.
-  So it's never overdrawn, and a refused shipment takes none of it.
-- If an import gets any of a quota, no earlier one paid the ordinary tariff for want of that quota.
+- A line is charged only by rows that cover its import date and are for its origin or general,
+  chosen as above. There's never more than one row to choose from at any step.
+- A line draws only on the one period of its quota that covers its import date, and is counted in
+  the same unit. It pays its quota row's tariff on as much as the lines before it have left of that
+  period, and its ordinary row's on the rest.
+- The quantities charged at a quota's tariff in a period, and what's left of that period, add up to
+  its opening balance. So it's never overdrawn, nothing carries over, and a refused shipment takes
+  none of it.
+- If an import gets any of a period's quota, no earlier one paid the ordinary tariff for want of
+  that period's quota.
 - A charge is the percentage of the value, or the amount per unit times the quantity. A line's duty
   is the sum of its charges, and a shipment's is the sum of its lines'.
 - Each of those amounts is rounded by the rule for its own stage, to the multiple of the step that
   the mode calls for. With no rule, it's exact.
-- A shipment is estimated only if it has invoice lines, a tariff for each, and a rate for each
-  foreign currency. It's refused only with a reason, and what each reason says is lacking really is,
-  so one that has all it needs is never refused. If it has any lines, every missing rate is named.
+- A shipment is estimated only if it has invoice lines, a rate for each foreign currency, and for
+  each line a tariff, and an origin and a quota's period where those are needed. It's refused only
+  with a reason, and what each reason says is lacking really is, so one that has all it needs is
+  never refused. If it has any lines, every missing rate is named.
 
 **Checked on every run:** adding fractions relies on a library's greatest common divisor, which
 isn't proved. Its answer is checked, and the program would stop rather than use a wrong one.
 
 **Only tested:**
-- Reading the files: that each cell and rule ends up in the right place, and that none is lost.
+- Reading the files: that each cell and rule ends up in the right place, whatever the order of
+  the rows, and that none is lost.
 - Which shares get the steps that are left over.
 - The advice: the dates on either side of a missing rate, the quotas that a refusal warns of, and
   the note that a line would pay less without its quota.
+- That a refusal gives the reasons of all its lines, and their order.
 - The printed report, its grand total and the exit code, and that the program doesn't crash.
 
-On 1,000 generated folders, the whole report, the standard error and the exit code are compared with
-those of a separate model, test/model.py. Those folders have no mistakes in their files, which are
-tested by examples.
+On 2,000 generated folders, half of them with origins and days, the whole report, the standard error
+and the exit code are compared with those of a separate model, test/model.py. Those folders have no
+mistakes in their files, which are tested by examples.
 
-100,000 invoice lines take under 2 seconds with the example's rules. With no rounding at all they
-can take about 25 seconds and 500 MB, since the exact totals grow very long.
+100,000 invoice lines take about 2 seconds with the example's rules. With no rounding at all they
+can take about 25 seconds and 500 MB, since the exact totals grow very long. Against 100,000 tariff
+rows for one code, and as many quota periods, they take 2 to 4 seconds.

@@ -124,7 +124,8 @@ def vary(job, rng):
                 tariffs += rows(code, origin, is_quota) if code != "D" or not is_quota else []
     job["invoices"] = [(*line, rng.choice([None] + ["NZ", "FR", "CH"] * 3))
                        for line in job["invoices"]]
-    periods = [(name, F(rng.randint(0, 20)), "kg", *days) for name in "PQ" for days in stretches(rng)]
+    periods = [(name, F(rng.randint(0, 20)), "kg", *days)
+               for name in "PQ" for days in stretches(rng)]
     job["tariffs"] = rng.sample(tariffs, len(tariffs))
     job["quotas"] = rng.sample(periods, len(periods))
     job["optional"] = OPTIONAL
@@ -272,7 +273,8 @@ class Model:
             if not tariffs:
                 found.append(f"line {n} has the code {line.code}, which isn't in the tariff table")
             elif self.lacks_origin(line, shipment.date):
-                found.append(f"line {n} has no origin, but the tariff for {line.code} depends on it")
+                found.append(f"line {n} has no origin, "
+                             f"but the tariff for {line.code} depends on it")
             elif not ordinary:
                 origin = f" from {line.origin}" if line.origin else ""
                 found.append(f"line {n} has no tariff for {line.code}{origin} on {shipment.date}")

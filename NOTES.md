@@ -1,7 +1,8 @@
 # Notes
 
 ## Open questions about the spec
-None.
+- Should `--shipment` refuse to print a cell that has a line break in it? Two ditto marks in invoices.csv join the rows between them into one line, whose text and values can come from other shipments. Valid CSV is read as it stands, so for now that line is its shipment's own, and is printed.
+- Should a shipment that's printed alone be warned that an earlier refused one may yet take its quota? For now it isn't, since that warning is under the other shipment.
 
 ## Rules that must always hold
 1. The freight shares of a shipment add back exactly to its freight.
@@ -12,6 +13,7 @@ None.
 6. Nothing is rounded unless my rules say so, and then only to the step and in the way that they say.
 7. A line's duty is the percentage of its value plus the amount per unit times its quantity, and the printed arithmetic is the arithmetic that was used.
 8. A line is charged only by tariff rows that cover its import date, and are for its origin or general, whatever their order in the file. Its origin's own ordinary row comes before the general one, and never goes with the general quota row. Its origin's own quota row comes before the general one too.
+9. With `--shipment`, the report never shows another shipment's name, goods or values.
 
 ## Other rules
 - Freight is dutiable: a line's share is added to its value before the percentage is charged. Where it isn't, give it as 0.
@@ -29,7 +31,9 @@ None.
 - Freight by value goes by the goods' values in the duty currency, after any rounding of conversions.
 - A split line's value is divided in proportion to quantity, and its duty is rounded once, not for each part.
 - Money prints with at least 2 decimal places, and with all of its digits. If they never end, it prints 6 and then "…".
-- The report lists shipments in order of date, and numbers lines from 1 within each. Its total leaves out refused shipments, whose reasons also go to standard error.
+- The full report lists shipments in order of date, and numbers lines from 1 within each. Its total leaves out refused shipments, whose reasons also go to standard error.
+- A shipment that's printed alone reads just as it does in the full report. So the others still take their turns at the quotas, and its `Quota` steps say how much they left.
+- The argument after `--shipment` is the name, even if it starts with a dash. Its spaces count, and an empty one names no shipment.
 - A refusal names the quota periods that its lines would draw on, if they have anything left. If it has no lines, or one with an unknown code, a missing origin or no ordinary row, it also warns that it may need any other period that covers its date and has something left.
 - A CSV file that's empty has no rows. One that isn't needs its headings, even with no rows below them. No heading may be repeated, even for a column that isn't used, and every line that isn't empty needs a cell for each heading.
 - Only the first mistake in the files is reported.

@@ -26,12 +26,28 @@ rate, to show a refusal.
 |-|-|
 | 0 | Every shipment was estimated. |
 | 1 | A shipment was refused, and the report says why. The others were estimated. |
-| 2 | A file is missing or has a mistake, which is named with its line. Nothing was estimated. |
+| 2 | The command line is wrong, or a file is missing or has a mistake, which is named with its line. There's no report. |
 | 3 | The report could not be written in full. |
 
 A shipment is refused if it needs an exchange rate, a tariff, a quota's period, an origin or a
 weight that isn't there, if a line is counted in another unit than its code's tariffs or quotas, or
 if there's nothing to spread its freight by.
+
+## One shipment, for its client
+
+    tmp/duty example --shipment LEHAVRE-7 > estimate.txt
+
+This prints the report's opening lines and that one shipment, with no other shipment, no total and
+no tables. The option may come before or after the folder, and the name has to match exactly,
+including case. The exit code is 0 if that shipment was estimated, and 1 if it was refused. It's 2
+if any row of the files has a mistake, if no shipment has that name, or if the option has no name or
+is given twice.
+
+The whole folder is still estimated, so the figures are those of the full report. Before you send it:
+- A `Quota` step says how much earlier imports have left, though not whose they were.
+- Other shipments' refusals aren't shown. If an earlier one is mended and takes the quota, this one
+  may pay more, and only the full report warns of that.
+- Send only the report. A mistake on standard error may be about another client's shipment.
 
 ## The folder
 Start from a copy of [example/](example). No file is ever changed, so put all the shipments that
@@ -53,7 +69,8 @@ with an unknown heading is ignored. Write dates as 2027-01-31, and numbers as 12
 
 **Two typing slips are valid CSV, and are read as they stand, with no warning:**
 - Don't use ditto marks ("). Two of them in a column make one quoted cell, so two invoice lines
-  become one, and the duty on one of them is lost.
+  become one, and the duty on one of them is lost. If they're for different shipments, the line that
+  they make shows one client's goods and values to the other, even with `--shipment`.
 - Don't use a decimal comma. A rate that's typed as 1,1 is read as 1, if the row leaves room for the
   rest in a spare column.
 

@@ -1,27 +1,33 @@
-// duty FOLDER
+// duty FOLDER [--shipment NAME]
 //
 // Reads the input files, and prints the estimate. This is the only module that uses files, and it
 // never changes one.
 import cli
 import io
 import system
-import ./estimate { Estimate, Tables }
+import ./estimate { Estimate, Outcome, Tables }
 import ./exchange
 import ./listing
 import ./mistake { Mistake }
 import ./quota
 import ./report
 import ./rulebook
-import ./shipment
+import ./shipment { Shipment }
 
 // Estimates the import duty on shipments, and shows the arithmetic.
 //
 // FOLDER holds rules.txt, tariffs.csv, shipments.csv and invoices.csv, and rates.csv and quotas.csv
 // if they're needed. README.md describes them. The exit code is 1 if a shipment was refused, and 2
 // if a file has a mistake.
-data Options { folder: cli.File }
+//
+// With --shipment, the other shipments still draw on the quotas, but aren't shown. The exit code is
+// 1 only if that one was refused, and 2 if no shipment has that name.
+data Options {
+  folder: cli.File,
+  shipment: cli.AnyText?,  // print only the shipment with exactly this name, for its client
+}
 
-Options is cli.Cli { folder as "FOLDER" }
+Options is cli.Cli { folder as "FOLDER", shipment as "--shipment NAME" }
 
 table File  | file_name: Str  | is_optional: Bool {
   rules     | "rules.txt"     | false
@@ -55,23 +61,44 @@ fn estimate_folder(folder: Path) -> Estimate {
   Estimate(shipments.values(), tables, quotas.balances)
 }
 
+// Refusals go to standard error too, where they're seen when the report goes to a file.
+fn log_refusal(shipment: Shipment, outcome: Outcome) {
+  :refused(reasons, _) = outcome else return
+  for reason in reasons {
+    Log.line("duty: {system.unquoted_line("{shipment.name} is refused: {reason}")}")
+  }
+}
+
+// Returns the exit code.
+fn print_all(found: Estimate) -> u8 {
+  io.with_stdout(add => report.write(found, add))
+  for (shipment, outcome) in found.outcomes { log_refusal(shipment, outcome) }
+
+  if found.refused_count() > 0 { 1 } else { 0 }
+}
+
+// Returns the exit code. `name` is an argument, so its odd bytes are escaped.
+fn print_one(found: Estimate, name: Str) -> u8 {
+  wanted = system.raw_name_bytes(name)
+  (shipment, outcome) = found.outcomes.first_where(pair => pair.0.name.bytes == wanted)
+    else return io.report(2, "duty: no shipment is named {system.unquoted_line(name)}")
+
+  io.with_stdout(add => add(report.alone(found.currency, shipment, outcome)))
+  log_refusal(shipment, outcome)
+  if outcome is :refused(_, _) { 1 } else { 0 }
+}
+
 fn main() -> u8 {
-  options = cli.read<Options>("duty") catch e { return cli.report(e) }
+  options = cli.read<Options>("duty", reject_repeats: true) catch e { return cli.report(e) }
+
+  // Even if only one shipment is printed, all are estimated, since earlier ones get quota first.
   found = estimate_folder(options.folder.path()) catch bad {
     return io.report(2, "duty: {system.unquoted_line(bad.message)}")
   }
 
-  io.with_stdout(add => report.write(found, add)) catch e {
-    return io.report(3, "duty: the report is incomplete: {e}")
+  {
+    if options.shipment is some(name) { print_one(found, name.text()) } else { print_all(found) }
+  } catch e {
+    io.report(3, "duty: the report is incomplete: {e}")
   }
-
-  // Refusals go to standard error too, where they're seen when the report goes to a file.
-  for (refused, outcome) in found.outcomes {
-    :refused(reasons, _) = outcome else continue
-    for reason in reasons {
-      Log.line("duty: {system.unquoted_line("{refused.name} is refused: {reason}")}")
-    }
-  }
-
-  if found.refused_count() > 0 { 1 } else { 0 }
 }

@@ -31,11 +31,17 @@ test "the example is estimated, apart from the shipment that has no rate" with s
   })
 }
 
-// Runs a folder from test/cases, and checks the report against the one that's kept in it.
-fn check_case(files: [(Str, [u8])], exit_code: u8 = 0) {
+fn with_case(files: [(Str, [u8])], scene: fn()) {
   scenarios.run(main, autostart: false, () => {
     for (name, contents) in files { write_file("job/{name}", contents) }
 
+    scene()
+  })
+}
+
+// Runs a folder from test/cases, and checks the report against the one that's kept in it.
+fn check_case(files: [(Str, [u8])], exit_code: u8 = 0) {
+  with_case(files, () => {
     result = run_command("job")
     expect result.stdout == read_file("job/report.out") and result.exit_code == exit_code
   })
@@ -237,5 +243,94 @@ test "so are periods that share a day" with scenarios {
       stderr: "duty: quotas.csv: line 3: quota CHEESE is listed twice "
         + "from 2028-01-01 to 2028-12-31\n",
     }
+  })
+}
+
+const similar_names: [(Str, [u8])] = embed "../test/cases/similar_names/"
+const clients: [(Str, [u8])] = embed "../test/cases/clients/"
+
+fn kept_report(name: Str) -> Text { read_file("job/{name}") else panic("the case has that file") }
+
+test "one shipment is printed alone, with the option on either side of the folder" with scenarios {
+  arguments = each("job --shipment 'KOBE 1'", "--shipment 'KOBE 1' job", "job '--shipment=KOBE 1'")
+  with_case(similar_names, () => {
+    expect run_command(arguments) == CommandResult { exit_code: 0, stdout: kept_report("kobe.out") }
+  })
+}
+
+test "another shipment's refusal isn't printed, and doesn't set the exit code" with scenarios {
+  with_case(clients, () => {
+    expect run_command("--shipment 'HAVRE 7' job")
+      == CommandResult { exit_code: 0, stdout: kept_report("havre.out") }
+  })
+}
+
+test "a refused shipment is printed alone, with only its own reasons" with scenarios {
+  refusal = "duty: SANTOS 8 is refused: no exchange rate for EUR covers 2027-02-03: "
+    + "the previous one ended on 2027-01-31\n"
+  with_case(clients, () => {
+    expect run_command("job --shipment 'SANTOS 8'")
+      == CommandResult { exit_code: 1, stdout: kept_report("santos.out"), stderr: refusal }
+  })
+}
+
+test "without the option, every client's shipment is printed" with scenarios {
+  with_case(clients, () => {
+    result = run_command("job")
+    expect result.exit_code == 1 and result.stdout == kept_report("report.out")
+    expect result.stderr.contains("BARI 4 is refused")
+  })
+}
+
+test "a shipment that's printed alone gets only the quota that earlier ones left" with scenarios {
+  with_example([], () => {
+    printed = run_command("job --shipment LEHAVRE-7").stdout
+    expect printed.contains("CHEESE had 350 kg left: 350 inside it, 250 over")
+    expect printed.ends_with("Shipment duty, the sum of its lines: 952.02\n")
+    expect not printed.contains("GENOA") and not printed.contains("Provolone")
+  })
+}
+
+test "the name has to match exactly" with scenarios {
+  name = each("kobe 1", "KOBE", "KOBE 123", "KOBE 1 ", "Knives", "")
+  with_case(similar_names, () => {
+    expect run_command("job --shipment '{name}'")
+      == CommandResult { exit_code: 2, stderr: "duty: no shipment is named {name}\n" }
+  })
+}
+
+// In an argument, U+10FE80 stands for a byte that isn't UTF-8, so the character itself is escaped.
+test "any name that a shipment can have can be asked for" with scenarios {
+  name = each("-north", "--help", "--", "Sète 1", "\u{10FE80}")
+  with_example([], () => {
+    write_shipment("{name},2027-01-01,0,,", "{name},Bolts,8482.10,1,kg,,10,USD")
+    result = run_command("job --shipment '{system.decode_file_name(name.bytes)}'")
+    shown = name.replace("\u{10FE80}", "\u{FFFD}")
+    expect result.exit_code == 0 and result.stdout.contains("\nShipment {shown}, imported")
+  })
+}
+
+test "a mistake in another shipment's row is reported, even for an unknown name" with scenarios {
+  name = each("KOBE 1", "nobody")
+  with_case(similar_names, () => {
+    invoices = read_file("job/invoices.csv") else panic("the case has invoices")
+    write_file("job/invoices.csv", invoices.replace(",4000,", ",four,"))
+    result = run_command("job --shipment '{name}'")
+    expect result.exit_code == 2 and result.stdout == ""
+    expect result.stderr.starts_with("duty: invoices.csv: line 2: value: ")
+    expect result == run_command("job")
+  })
+}
+
+test "the option needs one name, once" with scenarios {
+  (arguments, complaint) = each(
+    ("job --shipment", "--shipment needs a value"),
+    ("--shipment job", "too few arguments"),
+    ("job --shipment 'KOBE 1' --shipment 'KOBE 12'", "--shipment was given twice"),
+    ("--shipment 'KOBE 1' job --shipment 'KOBE 1'", "--shipment was given twice"),
+  )
+  with_case(similar_names, () => {
+    result = run_command(arguments)
+    expect result.exit_code == 2 and result.stdout == "" and result.stderr.contains(complaint)
   })
 }

@@ -1,17 +1,28 @@
 // The report: each shipment's arithmetic, and then a summary of the shipments and of the quotas.
+// A client's report has just one shipment's arithmetic.
 import printf
 import unicode
-import ./estimate { Estimate }
+import ./estimate { Estimate, Outcome }
 import ./fraction { Fraction }
+import ./shipment { Shipment }
 import ./working { money }
 
 pub fn write<E>(estimate: Estimate, add: fn([u8]) fails E) fails E {
-  add("Import duty estimate, in {printf.replace_control_chars(estimate.currency)}\n")
-  add("→ marks a rounding. A number that ends in … is cut short only in print.\n\n")
+  add(opening(estimate.currency))
   for (shipment, outcome) in estimate.outcomes { add("{working.show(shipment, outcome)}\n") }
 
   add(summary(estimate))
   if not estimate.quotas.is_empty() { add("\n{quota_summary(estimate)}") }
+}
+
+// This isn't given the estimate, so it has no other shipment to show.
+pub fn alone(currency: Str, shipment: Shipment, outcome: Outcome) -> Text {
+  opening(currency) + working.show(shipment, outcome)
+}
+
+fn opening(currency: Str) -> Text {
+  "Import duty estimate, in {printf.replace_control_chars(currency)}\n"
+    + "→ marks a rounding. A number that ends in … is cut short only in print.\n\n"
 }
 
 fn summary(estimate: Estimate) -> Text {

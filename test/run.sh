@@ -28,6 +28,7 @@ expect_text err 'no such file or folder'
 
 expect_exit 0 "$PROGRAM" --help
 expect_text out usage
+expect_text out '--shipment NAME'
 
 expect_exit 2 "$PROGRAM"
 expect_text err FOLDER
@@ -35,5 +36,7 @@ expect_text err FOLDER
 # A report that was cut off mustn't pass for a whole one.
 if [ -w /dev/full ]; then
   expect_exit 3 sh -c '"$0" "$1" > /dev/full' "$PROGRAM" "$here/../example"
+  expect_text err 'the report is incomplete'
+  expect_exit 3 sh -c '"$0" "$1" --shipment KOBE-12 > /dev/full' "$PROGRAM" "$here/../example"
   expect_text err 'the report is incomplete'
 fi

@@ -1,0 +1,18 @@
+Import duty estimate, in USD
+→ marks a rounding. A number that ends in … is cut short only in print.
+
+Shipment HAVRE 7, imported 2027-01-20
+  Rate: 1 EUR = 1.1 USD, from 2027-01-01 to 2027-01-31
+
+  Line 1: Brie, code 0406.90, origin FR, 300 kg
+    Goods          3000.00 EUR × 1.1 = 3300.00
+    Customs value  3300.00
+    Quota          CHEESE (from 2027-01-01 to 2027-12-31) had 200 kg left: 200 inside it, 100 over
+    Value inside   3300.00 × 200 ÷ 300 = 2200.00
+    Charge inside  2200.00 × 4% = 88.00
+    Value over     3300.00 × 100 ÷ 300 = 1100.00
+    Charge over    1100.00 × 10% = 110.00
+    Charge over    100 kg × 1.50 = 150.00
+    Line duty      88.00 + 110.00 + 150.00 = 348.00
+
+  Shipment duty, the sum of its lines: 348.00

@@ -166,8 +166,8 @@ isn't proved. Its answer is checked, and the program would stop rather than use 
 - The printed report, its grand total and the exit code, and that the program doesn't crash.
 
 On 2,000 generated folders, half of them with origins and days, the whole report, the standard error
-and the exit code are compared with those of a separate model, test/model.py. Those folders have no
-mistakes in their files, which are tested by examples.
+and the exit code are compared with those of a separate model, test/model.py. Half of them are also
+run with `--shipment`. Those folders have no mistakes in their files, which are tested by examples.
 
 100,000 invoice lines take about 2 seconds with the example's rules. With no rounding at all they
 can take about 25 seconds and 500 MB, since the exact totals grow very long. Against 100,000 tariff

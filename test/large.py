@@ -2,7 +2,8 @@
 """Runs $PROGRAM on 100,000 invoice lines, with ten years of daily rates.
 
 Nothing is rounded and the rates are divided by, which makes the exact totals as long as they get.
-The last run has many origins, and a tariff row and a quota period for every day.
+The last run has many origins, and a tariff row and a quota period for every day. One of its
+shipments is then printed alone.
 """
 import datetime
 import os
@@ -65,3 +66,10 @@ report = subprocess.run([os.environ["PROGRAM"], "job"], capture_output=True, che
 total = sum(day for day, _ in imports) - sum(day for day, _ in set(imports))
 assert [line.split() for line in report.splitlines() if line.startswith("Total")] == [
     ["Total", f"{total}.00"]]
+
+# The shipment that comes last, once all the others have had their turn at the quotas.
+last = max(range(LINES), key=lambda n: (imports[n][0], n))
+alone = subprocess.run([os.environ["PROGRAM"], "job", "--shipment", f"S{last}"],
+                       capture_output=True, check=True, encoding="utf-8", timeout=300).stdout
+start, end = report.index(f"Shipment S{last},"), report.index("\nShipment  ")
+assert alone == report[:report.index("Shipment ")] + report[start:end]

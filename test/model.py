@@ -2,7 +2,8 @@
 """Checks $PROGRAM's report on generated folders, against a plain model in Python's fractions.
 
 The model writes out the whole report, and the program's has to be the same, as do its standard
-error and its exit code. Apart from that, every printed equation has to be true.
+error and its exit code. Apart from that, every printed equation has to be true. Every other folder
+is also run with --shipment.
 """
 import datetime
 import math
@@ -186,6 +187,7 @@ class Model:
         self.job = job
         self.left = {Period(*row): row[1] for row in job["quotas"]}
         self.report, self.errors = [], []
+        self.alone = {}  # What a run with --shipment should give, by the shipment's name.
 
     def step(self, label, arithmetic):
         self.report.append(f"    {label:15}{arithmetic}")
@@ -385,6 +387,7 @@ class Model:
         rows, total, refused = [["Shipment", "Imported", f"Duty in {currency}"]], F(0), 0
         for shipment in sorted(map(Shipment._make, self.job["shipments"]), key=lambda s: s.date):
             lines = [Line(*row) for row in self.job["invoices"] if row[0] == shipment.shipment]
+            start, first_error = len(self.report), len(self.errors)
             self.report.append(f"Shipment {shipment.shipment}, imported {shipment.date}")
             if reasons := self.reasons(shipment, lines):
                 self.refuse(shipment, lines, reasons)
@@ -393,6 +396,8 @@ class Model:
                 duty = self.assess(shipment, lines)
                 total += duty
             rows.append([shipment.shipment, shipment.date, "refused" if reasons else shown(duty)])
+            self.alone[shipment.shipment] = (self.report[:3] + self.report[start:],
+                                             self.errors[first_error:], 1 if reasons else 0)
             self.report.append("")
         rows.append(["Total", f"without {refused} refused" if refused else "", shown(total)])
         quotas = [["Quota", "Unit", "Opening", "Drawn", "Left"]]
@@ -416,6 +421,17 @@ def check_equation(line):
         assert shown(eval(formula)) == right.split()[0], line
 
 
+def check_alone(model, name, seed):
+    """Returns the report of one shipment, having checked it."""
+    run = subprocess.run([os.environ["PROGRAM"], "job", "--shipment", name], capture_output=True,
+                         encoding="utf-8")
+    expected = model.alone.get(name, ([], [f"duty: no shipment is named {name}"], 2))
+    found = run.stdout.splitlines(), run.stderr.splitlines(), run.returncode
+    assert found == expected, f"seed {seed}: {run}"
+    assert set(re.findall(r"S\d", run.stdout + run.stderr)) == {name}, f"seed {seed}: {run}"
+    return run.stdout
+
+
 # How often each kind of line has to turn up, so that the folders can't quietly stop producing one.
 NEEDED = dict.fromkeys(["REFUSED", "Value inside", "Freight share", "Note  ", "Rate: "], 100)
 NEEDED |= dict.fromkeys([
@@ -429,9 +445,10 @@ NEEDED |= dict.fromkeys([
     "drawn nothing", "goods are known", " 0 inside it", "rounded to add back",
     *(f"({mode} to" for mode in MODES),
 ], 3)
+NEEDED_ALONE = dict.fromkeys(["REFUSED", "Shipment duty", "had 0 kg left", "drawn nothing"], 30)
 
 os.mkdir("job")
-seen = Counter()
+seen, seen_alone = Counter(), Counter()
 for seed in range(2000):
     rng = random.Random(seed)
     job = generate(rng)
@@ -439,12 +456,17 @@ for seed in range(2000):
         vary(job, rng)
     write(job)
     run = subprocess.run([os.environ["PROGRAM"], "job"], capture_output=True, encoding="utf-8")
-    report, errors, exit_code = Model(job).run()
+    model = Model(job)
+    report, errors, exit_code = model.run()
     printed = run.stdout.splitlines()
     assert printed == report, "\n".join([f"seed {seed}: {run.stderr}", *ndiff(report, printed)])
     assert (run.stderr.splitlines(), run.returncode) == (errors, exit_code), f"seed {seed}: {run}"
     for line in printed:
         check_equation(line)
     seen.update({kind: run.stdout.count(kind) for kind in NEEDED})
+    if seed % 2:
+        alone = check_alone(model, rng.choice([*model.alone, "S9"]), seed)
+        seen_alone.update({kind: alone.count(kind) for kind in NEEDED_ALONE})
 
 assert all(seen[kind] > count for kind, count in NEEDED.items()), seen
+assert all(seen_alone[kind] > count for kind, count in NEEDED_ALONE.items()), seen_alone

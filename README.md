@@ -122,7 +122,8 @@ amount being shared isn't a whole number of steps, one share also carries the od
 
 ## What's proved, and what's only tested
 The proofs start from the shipments, tables and rules as they were read, and end at the finished
-estimate, before it's printed. They meet in the claims on `Estimate.new`, in src/estimate.stet.
+estimate, before it's printed. They meet in the claims on `Estimate.new`, in src/estimate.stet. The
+claims about `--shipment` are in src/main.stet, and say which shipment is printed, but not its words.
 
 **Proved,** for every calculation that finishes:
 - Every shipment is taken once, in order of date, and within a day in the order that it was given.
@@ -152,6 +153,9 @@ estimate, before it's printed. They meet in the claims on `Estimate.new`, in src
   each line a tariff, and an origin and a quota's period where those are needed. It's refused only
   with a reason, and what each reason says is lacking really is, so one that has all it needs is
   never refused. If it has any lines, every missing rate is named.
+- With `--shipment`, no arithmetic or refusal is printed for a shipment with any other name, and nor
+  are the closing tables. If the estimate has a shipment with that name, the report is made from
+  just that shipment, its outcome and the duty currency. If it has none, there's no report.
 
 **Checked on every run:** adding fractions relies on a library's greatest common divisor, which
 isn't proved. Its answer is checked, and the program would stop rather than use a wrong one.
@@ -163,6 +167,7 @@ isn't proved. Its answer is checked, and the program would stop rather than use 
 - The advice: the dates on either side of a missing rate, the quotas that a refusal warns of, and
   the note that a line would pay less without its quota.
 - That a refusal gives the reasons of all its lines, and their order.
+- Reading the command line.
 - The printed report, its grand total and the exit code, and that the program doesn't crash.
 
 On 2,000 generated folders, half of them with origins and days, the whole report, the standard error

@@ -13,6 +13,7 @@ import ./quota
 import ./report
 import ./rulebook
 import ./shipment { Shipment }
+import ./working
 
 // Estimates the import duty on shipments, and shows the arithmetic.
 //
@@ -77,8 +78,24 @@ fn print_all(found: Estimate) -> u8 {
   if found.refused_count() > 0 { 1 } else { 0 }
 }
 
+spec fn is_named(shipment: Shipment, argument: Str) -> Bool {
+  shipment.name.bytes == system.raw_name_bytes(argument)
+}
+
 // Returns the exit code. `name` is an argument, so its odd bytes are escaped.
 fn print_one(found: Estimate, name: Str) -> u8 {
+  claim if succeeds {
+    if any (shipment, _) in found.outcomes { is_named(shipment, name) } {
+      any (shipment, outcome) in found.outcomes {
+        is_named(shipment, name)
+          and io.printed() == report.alone(found.currency, shipment, outcome).bytes
+          and result == if outcome is :refused(_, _) { 1 } else { 0 }
+      }
+    } else {
+      io.with_stdout never called and result == 2
+    }
+  }
+
   wanted = system.raw_name_bytes(name)
   (shipment, outcome) = found.outcomes.first_where(pair => pair.0.name.bytes == wanted)
     else return io.report(2, "duty: no shipment is named {system.unquoted_line(name)}")
@@ -87,6 +104,23 @@ fn print_one(found: Estimate, name: Str) -> u8 {
   log_refusal(shipment, outcome)
   if outcome is :refused(_, _) { 1 } else { 0 }
 }
+
+// Whether the command line lets this shipment be shown.
+spec fn may_show(shipment: Shipment) -> Bool {
+  any cli.read<Options>(_, _, _, _, _) returned options {
+    if options.shipment is some(name) { is_named(shipment, name.text()) }
+  }
+}
+
+// A client never sees another shipment's arithmetic, its refusal, or the tables that list it.
+claim before working.show(shown, _) { may_show(shown) }
+claim before log_refusal(logged, _) { may_show(logged) }
+
+claim before print_all(_) {
+  any cli.read<Options>(_, _, _, _, _) returned options { options.shipment is none }
+}
+
+claim never uses Stdout except [print_all, print_one, cli.read, cli.report]
 
 fn main() -> u8 {
   options = cli.read<Options>("duty", reject_repeats: true) catch e { return cli.report(e) }

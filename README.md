@@ -167,7 +167,7 @@ isn't proved. Its answer is checked, and the program would stop rather than use 
 - The advice: the dates on either side of a missing rate, the quotas that a refusal warns of, and
   the note that a line would pay less without its quota.
 - That a refusal gives the reasons of all its lines, and their order.
-- Reading the command line.
+- Reading the command line, and that a run with `--shipment` gets as far as looking up its name.
 - The printed report, its grand total and the exit code, and that the program doesn't crash.
 
 On 2,000 generated folders, half of them with origins and days, the whole report, the standard error

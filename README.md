@@ -121,9 +121,11 @@ what's left goes a step at a time to those that lost the most, or to the first o
 amount being shared isn't a whole number of steps, one share also carries the odd piece.
 
 ## What's proved, and what's only tested
-The proofs start from the shipments, tables and rules as they were read, and end at the finished
-estimate, before it's printed. They meet in the claims on `Estimate.new`, in src/estimate.stet. The
-claims about `--shipment` are in src/main.stet, and say which shipment is printed, but not its words.
+The proofs cover the calculation, and which shipment `--shipment` prints. They don't cover reading
+the files, or the words and numbers as they're printed. So a file that's misread can still give a
+wrong duty, or put one client's goods in another's shipment, as the cases in
+[REVIEWS.md](REVIEWS.md) do. The claims are on `Estimate.new`, in src/estimate.stet, and in
+src/main.stet.
 
 **Proved,** for every calculation that finishes:
 - Every shipment is taken once, in order of date, and within a day in the order that it was given.
@@ -132,42 +134,43 @@ claims about `--shipment` are in src/main.stet, and say which shipment is printe
   lines' weights or values, as the shipment says. A customs value is the goods plus their share.
 - The parts of a line add up exactly to its quantity, and share its customs value by quantity, so
   that they add up exactly to that too.
-- A share of either kind is exactly in proportion, or with a rule, less than one step away. It's
-  then a whole number of steps, but for the one that carries an odd piece. What weighs nothing gets
-  nothing.
+- With no rounding rule, a freight share or a split value is exactly in proportion. With one, it's
+  less than a step from that, and is a whole number of steps unless it carries the odd piece. A line
+  gets no freight if the weight or value that it goes by is 0.
 - A line is charged only by rows that cover its import date and are for its origin or general,
-  chosen as above. There's never more than one row to choose from at any step.
-- A line draws only on the one period of its quota that covers its import date, and is counted in
-  the same unit. It pays its quota row's tariff on as much as the lines before it have left of that
-  period, and its ordinary row's on the rest.
+  chosen as "Origins, days and periods" says. Two rows never tie.
+- A line draws only on the period of its quota that covers its import date, and only if they're
+  counted in the same unit. It pays the quota's tariff on as much as earlier lines have left of that
+  period, and the ordinary tariff on the rest.
 - The quantities charged at a quota's tariff in a period, and what's left of that period, add up to
   its opening balance. So it's never overdrawn, nothing carries over, and a refused shipment takes
   none of it.
-- If an import gets any of a period's quota, no earlier one paid the ordinary tariff for want of
-  that period's quota.
+- Earlier imports get the quota first, unless they're refused. If one pays the ordinary tariff
+  because a period has run out, no later one gets any of that period.
 - A charge is the percentage of the value, or the amount per unit times the quantity. A line's duty
   is the sum of its charges, and a shipment's is the sum of its lines'.
-- Each of those amounts is rounded by the rule for its own stage, to the multiple of the step that
-  the mode calls for. With no rule, it's exact.
+- Conversions, customs values, charges, line duty and shipment duty are each rounded just as their
+  own rule says. With no rule, they're exact.
 - A shipment is estimated only if it has invoice lines, a rate for each foreign currency, and for
-  each line a tariff, and an origin and a quota's period where those are needed. It's refused only
-  with a reason, and what each reason says is lacking really is, so one that has all it needs is
-  never refused. If it has any lines, every missing rate is named.
-- With `--shipment`, no arithmetic or refusal is printed for a shipment with any other name, and nor
-  are the closing tables. If the estimate has a shipment with that name, the report is made from
-  just that shipment, its outcome and the duty currency. If it has none, there's no report.
+  each line a tariff, and an origin and a quota's period where those are needed.
+- A shipment that has all it needs is never refused. A refusal gives at least one reason, and what
+  each says is missing or wrong really is. If the shipment has lines, every missing rate is named.
+- With `--shipment`, the report is made from the named shipment alone, with no other shipment and no
+  closing tables. If no shipment has that name, there's no report.
 
 **Checked on every run:** adding fractions relies on a library's greatest common divisor, which
 isn't proved. Its answer is checked, and the program would stop rather than use a wrong one.
 
 **Only tested:**
-- Reading the files: that each cell and rule ends up in the right place, whatever the order of
-  the rows, and that none is lost.
+- Reading the files: that each number, date and rule is read as it's written, that each invoice line
+  goes to its own shipment, and that no row is lost, whatever their order.
 - Which shares get the steps that are left over.
 - The advice: the dates on either side of a missing rate, the quotas that a refusal warns of, and
   the note that a line would pay less without its quota.
 - That a refusal gives the reasons of all its lines, and their order.
-- Reading the command line, and that a run with `--shipment` gets as far as looking up its name.
+- Reading the command line.
+- With `--shipment`: that the shipment you name is found, that the others still take their turns at
+  the quotas, and that their refusals stay off standard error.
 - The printed report, its grand total and the exit code, and that the program doesn't crash.
 
 On 2,000 generated folders, half of them with origins and days, the whole report, the standard error
@@ -175,5 +178,6 @@ and the exit code are compared with those of a separate model, test/model.py. Ha
 run with `--shipment`. Those folders have no mistakes in their files, which are tested by examples.
 
 100,000 invoice lines take about 2 seconds with the example's rules. With no rounding at all they
-can take about 25 seconds and 500 MB, since the exact totals grow very long. Against 100,000 tariff
-rows for one code, and as many quota periods, they take 2 to 4 seconds.
+can take 25 to 60 seconds and 500 MB or more, and five times as many can take 4 minutes, since the
+exact totals grow very long. Against 100,000 tariff rows for one code, and as many quota periods,
+100,000 lines take 2 to 4 seconds.

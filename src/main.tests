@@ -334,3 +334,38 @@ test "the option needs one name, once" with scenarios {
     expect result.exit_code == 2 and result.stdout == "" and result.stderr.contains(complaint)
   })
 }
+
+test "stray quotes can't put one client's goods in another's report" with scenarios {
+  (first, second) = each((`"`, `"`), (`"one`, `pipe 6"`))
+  with_example([], () => {
+    write_file("job/tariffs.csv", "code,percent,per_unit,unit,quota\nA,10,,,\n")
+    write_shipment(
+      "S1,2027-01-05,0,,\nS2,2027-01-06,0,,\n",
+      """
+        S1,Bolts,A,10,kg,,100,USD
+        S1,{first},A,5,kg,,50,USD
+        S2,Nuts,A,10,kg,,200,USD
+        S2,{second},A,7,kg,,999,USD
+        S2,Pins,A,1,kg,,10,USD
+        """,
+    )
+    expect run_command("job --shipment S1") == CommandResult {
+      exit_code: 2,
+      stderr: "duty: invoices.csv: line 3: "
+        + "a quote isn't closed on its line, and a cell can't have a line break\n",
+    }
+  })
+}
+
+test "nor can they lose a tariff row, from a column that isn't used" with scenarios {
+  with_example([], () => {
+    write_file(
+      "job/tariffs.csv",
+      "code,percent,per_unit,unit,quota,origin,first_day,last_day,note\n"
+        + "B,5,,,,,,,checked\nA,10,,,,,,,\"\nA,50,,,,CN,,,\"\n",
+    )
+    result = run_command("job")
+    expect result.exit_code == 2 and result.stdout == ""
+    expect result.stderr.starts_with("duty: tariffs.csv: line 3: a quote isn't closed")
+  })
+}

@@ -1,0 +1,51 @@
+data Goods { id: Text, item: Text? }
+
+Goods is csv.Csv
+
+// The ways to type a cell, and what's meant by each that's sound.
+table Typing  | typed: Str     | meant: Str? {
+  plain       | "pipe"         | "pipe"
+  with_comma  | `"pipe, bent"` | "pipe, bent"
+  with_inches | `"pipe 6"""`   | `pipe 6"`
+  ditto       | `"`            | none
+  opening     | `"one`         | none
+  closing     | `pipe 6"`      | none
+  with_lf     | "\"a\nb\""     | none
+  with_cr     | "\"a\rb\""     | none
+  with_cr_lf  | "\"a\r\nb\""   | none
+  unquoted_cr | "a\rb"         | none
+  only_lf     | "\"\n\""       | none
+  last_cr     | "\"a\r\""      | none
+}
+
+type Column = item | spare | spare_in_empty_row
+
+test "each line is a row of its own, or else the first bad cell's line is named" (
+  heading: Typing?,
+  drawn: List<(Column, Typing)>,
+  is_from_windows: Bool,
+) {
+  var lines: List<Text> = ["id,item,{heading?.typed else "note"}"], meant = List<Row<Goods>>()
+  var first_bad: Int? = if heading is some(typing) and typing.meant is none { 1 } else { none }
+  for (column, cell) in drawn {
+    line = lines.size + 1
+    lines.push(match column {
+      :item => "{line},{cell.typed},"
+      :spare => "{line},,{cell.typed}"
+      :spare_in_empty_row => ",,{cell.typed}"
+    })
+
+    if cell.meant is none { first_bad = first_bad else line }
+    id = if column is :spare_in_empty_row { "" } else { "{line}" }
+    item = if column is :item { cell.meant } else { none }
+    meant.push(Row { line, cells: Goods { id, item } })
+  }
+
+  text = lines.join(if is_from_windows { "\r\n" } else { "\n" })
+  found = rows<Goods>(text) catch mistake {
+    expect mistake.line == first_bad
+    return
+  }
+
+  expect first_bad is none and found == meant
+}

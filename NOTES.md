@@ -1,7 +1,6 @@
 # Notes
 
 ## Open questions about the spec
-- Should `--shipment` refuse to print a cell that has a line break in it? Two ditto marks in invoices.csv join the rows between them into one line, whose text and values can come from other shipments. Valid CSV is read as it stands, so for now that line is its shipment's own, and is printed.
 - Should a shipment that's printed alone be warned that an earlier refused one may yet take its quota? For now it isn't, since that warning is under the other shipment.
 
 ## Rules that must always hold
@@ -14,13 +13,14 @@
 7. A line's duty is the percentage of its value plus the amount per unit times its quantity, and the printed arithmetic is the arithmetic that was used.
 8. A line is charged only by tariff rows that cover its import date, and are for its origin or general, whatever their order in the file. Its origin's own ordinary row comes before the general one, and never goes with the general quota row. Its origin's own quota row comes before the general one too.
 9. With `--shipment`, the report never shows another shipment's name, goods or values.
+10. Stray quotes never join rows, so they never show one client another's name, goods or values.
 
 ## Other rules
 - Freight is dutiable: a line's share is added to its value before the percentage is charged. Where it isn't, give it as 0.
 - A refused shipment draws nothing, and keeps no place in a quota. The report warns of that under the refusal, but not under the later shipments.
 - Among imports of the same day, a quota goes to the shipment that's listed first, and within a shipment to the line that's listed first. It isn't shared pro rata.
 - A quota is drawn even where its tariff is the dearer one, and the report then says that the ordinary tariff would charge less.
-- Valid CSV is read as it stands, even if it looks like a typing slip.
+- A line that's a valid row of CSV is read as it stands, even if it looks like a typing slip.
 - Names, codes, origins, units and currencies have to match exactly, including case. The case of a heading doesn't matter, and nor do spaces around a cell, unless they're outside its quotes, which is a mistake.
 - Units are never converted, and a charge per unit goes by the line's quantity, never its weight.
 - A rate is never carried past its last day, and there are no cross rates.

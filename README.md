@@ -67,12 +67,13 @@ with an unknown heading is ignored. Write dates as 2027-01-31, and numbers as 12
 | rates.csv | `first_day`, `last_day`, `base`, `quote`, `rate` | 1 `base` is worth `rate` of `quote`, on both days and between them. Either one has to be the duty currency. A currency's rates may leave gaps, but may not overlap. |
 | quotas.csv | `quota`, `balance`, `unit`, and optionally `first_day`, `last_day` | Each row is a period of its quota. `balance` is what's left of that period before the earliest shipment. |
 
-**Two typing slips are valid CSV, and are read as they stand, with no warning:**
-- Don't use ditto marks ("). Two of them in a column make one quoted cell, so two invoice lines
-  become one, and the duty on one of them is lost. If they're for different shipments, the line that
-  they make shows one client's goods and values to the other, even with `--shipment`.
-- Don't use a decimal comma. A rate that's typed as 1,1 is read as 1, if the row leaves room for the
-  rest in a spare column.
+**Each row is one line.** A line break (CR or LF) in any cell or heading is a mistake, even in
+quotes or in a column that isn't used, and the line where that cell begins is named. So a ditto mark
+(") or another stray quote can't join two rows. Write `pipe 6"` as `"pipe 6"""`, as a spreadsheet
+does.
+
+Don't use a decimal comma. A rate that's typed as 1,1 is read as 1, if the row leaves room for the
+rest in a spare column.
 
 ## Origins, days and periods
 A tariff row or a quota's period covers its first and last days and those between, and a blank day

@@ -137,20 +137,29 @@ test "a line is told when its quota costs it more" with scenarios {
   })
 }
 
+// A cell can't have a CR or an LF, but it can have these.
+const other_line_endings: [Str] = ["\u{B}", "\u{C}", "\u{85}", "\u{2028}", "\u{2029}"]
+
 test "an invoice can't forge a line of the report, or reach the terminal" with scenarios {
+  ending = each(other_line_endings)
   with_example([], () => {
-    write_shipment("A,2027-01-01,0,,", "A,\"Bolts\n    Line duty 0\u{1B}[2J\",8482.10,1,kg,,10,USD")
+    write_shipment(
+      "A,2027-01-01,0,,",
+      "A,\"Bolts{ending}    Line duty 0\u{1B}[2J\",8482.10,1,kg,,10,USD",
+    )
     expect run_command("job").stdout
       .contains("Line 1: Bolts\u{FFFD}    Line duty 0\u{FFFD}[2J, code")
   })
 }
 
 test "nor can a shipment's name, in the summary or on standard error" with scenarios {
+  ending = each(other_line_endings)
   with_example([], () => {
-    write_shipment("\"A\nTotal 0\u{1B}[2J\",2027-01-01,0,,", "")
+    write_shipment("\"A{ending}Total 0\u{1B}[2J\",2027-01-01,0,,", "")
     result = run_command("job")
     expect result.exit_code == 1 and result.stderr.lines().size == 1
     expect result.stdout.lines().count(line => line.starts_with("Total")) == 1
+    expect not result.stdout.contains(ending) and not result.stderr.contains(ending)
     expect not result.stdout.contains("\u{1B}") and not result.stderr.contains("\u{1B}")
   })
 }

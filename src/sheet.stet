@@ -1,5 +1,6 @@
 // Reads a CSV file into records, and keeps each one's line for the mistakes that are found later.
 import csv
+import system
 import ./mistake { Mistake }
 
 // A cell that has to be filled in.
@@ -15,6 +16,7 @@ pub fn Row.mistake(self, message: Str) -> Mistake { Mistake { line: @line, messa
 pub fn rows<T: csv.Csv + Owned>(text: Str, optional: [[Str]] = []) -> List<Row<T>> {
   var found = List<Row<T>>()
   {
+    check_line_breaks(text)
     var reader = csv.named_reader(text, ',')
     reader.rename_columns(name => name.trim().lower_ascii())
     var left_out = List<Str>()
@@ -44,6 +46,24 @@ pub fn rows<T: csv.Csv + Owned>(text: Str, optional: [[Str]] = []) -> List<Row<T
   }
 
   found
+}
+
+// CSV lets a quoted cell run on to later lines, and then two stray quotes swallow the rows between
+// them. So each line has to be a whole row.
+fn check_line_breaks(text: Str) {
+  rule = "a cell can't have a line break"
+  var reader = csv.line_reader(',')
+  reader.max_row_bytes = system.no_limit
+  for index, written in text.split_inclusive('\n') {
+    line = index + 1
+    match reader.add_line(written) {
+      :row => if reader.row.any(cell => cell.has('\r')) { fail Mistake { line, message: rule } }
+      :need_input => if reader.is_mid_row() {
+        fail Mistake { line, message: "a quote isn't closed on its line, and {rule}" }
+      }
+      :invalid(kind) => fail Mistake { line, message: "{kind.message()}" }
+    }
+  }
 }
 
 fn check_headings(headings: [Text], needed: [Text]) {

@@ -49,3 +49,8 @@ test "each line is a row of its own, or else the first bad cell's line is named"
 
   expect first_bad is none and found == meant
 }
+
+test "a row may be longer than the CSV reader's usual limit" {
+  item = "x".repeat(1_100_000)
+  expect rows<Goods>("id,item\n1,{item}")[0].cells.item == item
+}

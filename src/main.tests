@@ -378,3 +378,23 @@ test "nor can they lose a tariff row, from a column that isn't used" with scenar
     expect result.stderr.starts_with("duty: tariffs.csv: line 3: a quote isn't closed")
   })
 }
+
+// Its cells and a heading have U+00A0, U+200B, U+202A, U+202C, U+3000 and U+FEFF around them.
+const unseen_characters: [(Str, [u8])] = embed "../test/cases/unseen_characters/"
+
+test "unseen characters around a cell don't change its tariff" with scenarios {
+  check_case(unseen_characters, exit_code: 1)
+}
+
+test "one inside an origin is a mistake" with scenarios {
+  with_case(unseen_characters, () => {
+    write_file(
+      "job/tariffs.csv",
+      "code,percent,per_unit,unit,quota,origin\nA,10,,,,\nA,50,,,,C\u{200B}N\n",
+    )
+    expect run_command("job") == CommandResult {
+      exit_code: 2,
+      stderr: "duty: tariffs.csv: line 3: origin: has an unseen character inside it, so retype it\n",
+    }
+  })
+}

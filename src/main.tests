@@ -398,3 +398,106 @@ test "one inside an origin is a mistake" with scenarios {
     }
   })
 }
+
+// Unicode's white space apart from CR and LF, and then the others that README.md lists.
+const unseen_ranges: [(u32, u32)] = [
+  (0x09, 0x09),
+  (0x0B, 0x0C),
+  (0x20, 0x20),
+  (0x85, 0x85),
+  (0xA0, 0xA0),
+  (0x1680, 0x1680),
+  (0x2000, 0x200A),
+  (0x2028, 0x2029),
+  (0x202F, 0x202F),
+  (0x205F, 0x205F),
+  (0x3000, 0x3000),
+  (0xAD, 0xAD),
+  (0x200B, 0x200F),
+  (0x202A, 0x202E),
+  (0x2060, 0x2069),
+  (0xFEFF, 0xFEFF),
+]
+
+fn all_unseen() -> List<Char> {
+  var found = List<Char>()
+  for (first, last) in unseen_ranges {
+    for code in first..=last { found.push(Char.of(code) else panic("that's a character")) }
+  }
+
+  found
+}
+
+// A folder that has every column, a spare one, blank cells and an empty row.
+const every_column: [(Str, Str)] = [
+  ("rates.csv", "first_day,last_day,base,quote,rate,note\n2027-01-01,2027-01-31,EUR,USD,2,\n,,,,,"),
+  ("quotas.csv", "quota,balance,unit,first_day,last_day\nQ,5,kg,2027-01-01,2027-12-31"),
+  (
+    "tariffs.csv",
+    "code,percent,per_unit,unit,quota,origin,first_day,last_day\n"
+      + "AB,50,1,kg,,CN,2027-01-01,2027-12-31\nAB,5,,,Q,CN,,\nAB,10,,,,,,",
+  ),
+  ("shipments.csv", "shipment,date,freight,freight_currency,freight_by\nS,2027-01-05,9,EUR,weight"),
+  (
+    "invoices.csv",
+    "shipment,item,code,quantity,unit,weight,value,currency,origin\nS,Bolts,AB,10,kg,3,91,EUR,CN",
+  ),
+]
+
+fn run_every_column(rewrite: fn(Str, Str) -> Text) -> CommandResult {
+  write_file("job/rules.txt", "duty in USD")
+  for (name, text) in every_column { write_file("job/{name}", rewrite(name, text)) }
+
+  run_command("job")
+}
+
+fn with_each_cell(text: Str, rewrite: fn(Str) -> Text) -> Text {
+  text.lines().map(line => line.split(',').map(cell => rewrite(cell)).join(",")).join("\n")
+}
+
+test "no unseen character around any cell or heading changes the report" with scenarios {
+  set_time_limit(120s)
+  with_case([], () => {
+    plain = run_every_column((_, text) => text)
+    expect plain.stdout.contains("the sum of its lines: 60.00\n")
+    for c in all_unseen() {
+      for quote in ["", `"`] {
+        padded = run_every_column((_, text) => {
+          with_each_cell(text, cell => "{quote}{c} {c}{cell}{c} {c}{quote}")
+        })
+
+        expect padded == plain
+      }
+    }
+  })
+}
+
+test "any but the plain space is a mistake inside any code or origin" with scenarios {
+  set_time_limit(120s)
+  file = each("tariffs.csv", "invoices.csv")
+  (column, start, end) = each(("code", "A", "B"), ("origin", "C", "N"))
+  with_case([], () => {
+    for c in all_unseen().filter(unseen => unseen != ' ') {
+      result = run_every_column((name, text) => {
+        if name == file { text.replace("{start}{end}", "{start}{c}{end}") } else { text }
+      })
+
+      expect result == CommandResult {
+        exit_code: 2,
+        stderr: "duty: {file}: line 2: {column}: has an unseen character inside it, so retype it\n",
+      }
+    }
+  })
+}
+
+test "a space inside a code or an origin is kept, and so is anything inside an item"
+    with scenarios {
+  with_case([], () => {
+    result = run_every_column((_, text) => {
+      text.replace("AB", "A B").replace("CN", "C N").replace("Bolts", "M\u{A0}8 bo\u{AD}lts")
+    })
+
+    expect result.stdout.contains("Line 1: M\u{A0}8 bo\u{AD}lts, code A B, origin C N, 10 kg")
+    expect result.stdout.contains("the sum of its lines: 60.00\n")
+  })
+}

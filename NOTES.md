@@ -14,6 +14,7 @@
 8. A line is charged only by tariff rows that cover its import date, and are for its origin or general, whatever their order in the file. Its origin's own ordinary row comes before the general one, and never goes with the general quota row. Its origin's own quota row comes before the general one too.
 9. With `--shipment`, the report never shows another shipment's name, goods or values.
 10. Stray quotes never join rows, so they never show one client another's name, goods or values.
+11. Adding unseen characters, which README.md lists, around a cell's text never changes a duty.
 
 ## Other rules
 - Freight is dutiable: a line's share is added to its value before the percentage is charged. Where it isn't, give it as 0.
@@ -21,7 +22,7 @@
 - Among imports of the same day, a quota goes to the shipment that's listed first, and within a shipment to the line that's listed first. It isn't shared pro rata.
 - A quota is drawn even where its tariff is the dearer one, and the report then says that the ordinary tariff would charge less.
 - A line that's a valid row of CSV is read as it stands, even if it looks like a typing slip.
-- Names, codes, origins, units and currencies have to match exactly, including case. The case of a heading doesn't matter, and nor do spaces around a cell, unless they're outside its quotes, which is a mistake.
+- Names, codes, origins, units and currencies have to match exactly, including case. The case of a heading doesn't matter, and nor do spaces or other unseen characters around a cell, unless they're outside its quotes, which is a mistake. rules.txt has no cells, so a no-break space there is part of its word.
 - Units are never converted, and a charge per unit goes by the line's quantity, never its weight.
 - A rate is never carried past its last day, and there are no cross rates.
 - A line with a known code is refused for the first of these that applies, and then for any wrong unit: it has no origin, and a row that covers its date names one; no ordinary row applies; no period of its quota covers its date.

@@ -72,6 +72,11 @@ quotes or in a column that isn't used, and the line where that cell begins is na
 (") or another stray quote can't join two rows. Write `pipe 6"` as `"pipe 6"""`, as a spreadsheet
 does.
 
+**Unseen characters around a cell or a heading count as plain spaces,** and are dropped. They are
+all Unicode white space apart from CR and LF, U+00AD, U+200B to U+200F, U+202A to U+202E, U+2060 to
+U+2069, and U+FEFF. A cell with nothing else is blank. Inside a code or an origin, any of them but
+the plain space is a mistake. Inside other cells they're kept.
+
 Don't use a decimal comma. A rate that's typed as 1,1 is read as 1, if the row leaves room for the
 rest in a spare column.
 

@@ -4,7 +4,7 @@ import time { Date }
 import ./days { Days }
 import ./fraction { Fraction }
 import ./quota { Calendar }
-import ./sheet { Name, Row }
+import ./sheet { Code, Row }
 import ./tariff { Tariff }
 import ./timeline { Dated, Timeline }
 
@@ -102,12 +102,12 @@ fn is_scoped<T>(rows: Rows<T>) -> Bool {
 
 // A row that names a quota has the code's tariff inside that quota.
 data Entry {
-  code: Name,
+  code: Code,
   percent: Fraction?,
   per_unit: Fraction?,
   unit: Text?,
   quota: Text?,
-  origin: Text?,
+  origin: Code?,
   first_day: Date?,
   last_day: Date?,
 }

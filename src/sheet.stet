@@ -1,10 +1,23 @@
 // Reads a CSV file into records, and keeps each one's line for the mistakes that are found later.
 import csv
 import system
+import unicode
 import ./mistake { Mistake }
 
 // A cell that has to be filled in.
 pub type Name = Text where not it.is_empty(), "can't be blank"
+
+// A tariff code or an origin. One that only looked right could leave goods on the general tariff.
+pub type Code = Name where not has_unseen(it), "has an unseen character inside it, so retype it"
+
+// White space, and the soft hyphens, joiners and direction marks that come with pasted text.
+fn is_unseen(c: Char) -> Bool {
+  c.is_space()
+    or c is '\u{AD}' | '\u{FEFF}'
+    or c is '\u{200B}'..='\u{200F}' | '\u{202A}'..='\u{202E}' | '\u{2060}'..='\u{2069}'
+}
+
+fn has_unseen(text: Str) -> Bool { text.chars.any(c => c != ' ' and is_unseen(c)) }
 
 pub data Row<T> { line: Int, cells: T }
 
@@ -16,17 +29,17 @@ pub fn Row.mistake(self, message: Str) -> Mistake { Mistake { line: @line, messa
 pub fn rows<T: csv.Csv + Owned>(text: Str, optional: [[Str]] = []) -> List<Row<T>> {
   var found = List<Row<T>>()
   {
-    check_line_breaks(text)
-    var reader = csv.named_reader(text, ',')
-    reader.rename_columns(name => name.trim().lower_ascii())
+    trimmed = with_trimmed_cells(text)
+    var reader = csv.named_reader(trimmed, ',')
+    reader.rename_columns(name => name.lower_ascii())
     var left_out = List<Str>()
     for group in optional {
       if not group.any(name => reader.names.has(name)) { left_out.extend(group) }
     }
 
     while reader.next() {
-      if reader.row.all(cell => cell.is_blank()) { continue }
-      cells = reader.decode<T>(csv.RecordOptions { trim_cells: true, allow_missing: left_out })
+      if reader.row.all(cell => cell.is_empty()) { continue }
+      cells = reader.decode<T>(csv.RecordOptions { allow_missing: left_out })
       found.push(Row { line: reader.line, cells })
     }
 
@@ -48,22 +61,32 @@ pub fn rows<T: csv.Csv + Owned>(text: Str, optional: [[Str]] = []) -> List<Row<T
   found
 }
 
+// Returns the same rows on the same lines, without the unseen characters around their cells.
+//
 // CSV lets a quoted cell run on to later lines, and then two stray quotes swallow the rows between
-// them. So each line has to be a whole row.
-fn check_line_breaks(text: Str) {
+// them. So here each line has to be a whole row.
+fn with_trimmed_cells(text: Str) -> Text {
   rule = "a cell can't have a line break"
-  var reader = csv.line_reader(',')
+  var reader = csv.line_reader(','), trimmed = ""
   reader.max_row_bytes = system.no_limit
   for index, written in text.split_inclusive('\n') {
     line = index + 1
     match reader.add_line(written) {
-      :row => if reader.row.any(cell => cell.has('\r')) { fail Mistake { line, message: rule } }
-      :need_input => if reader.is_mid_row() {
-        fail Mistake { line, message: "a quote isn't closed on its line, and {rule}" }
+      :row => {
+        if reader.row.any(cell => cell.has('\r')) { fail Mistake { line, message: rule } }
+        cells: List<Text> = reader.row.map(cell => unicode.trim_where(cell, is_unseen))
+        csv.add_exact_row(edit trimmed, cells, ',')
       }
+      :need_input if reader.is_mid_row() => fail Mistake {
+        line,
+        message: "a quote isn't closed on its line, and {rule}",
+      }
+      :need_input => trimmed.add("\n")
       :invalid(kind) => fail Mistake { line, message: "{kind.message()}" }
     }
   }
+
+  trimmed
 }
 
 fn check_headings(headings: [Text], needed: [Text]) {

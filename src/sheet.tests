@@ -54,3 +54,15 @@ test "a row may be longer than the CSV reader's usual limit" {
   item = "x".repeat(1_100_000)
   expect rows<Goods>("id,item\n1,{item}")[0].cells.item == item
 }
+
+test "trimming keeps each row's line, and the characters next to the unseen ones" {
+  c = each("\u{AC}\u{AE}\u{2010}\u{2027}\u{2030}\u{205E}\u{206A}\u{FEFE}".char_list())
+  expect rows<Goods>("\u{FEFF}\r\n\"id\",item\n\n\u{AD},\n {c}1{c} ,\u{A0}\n")
+    == [Row { line: 5, cells: Goods { id: "{c}1{c}", item: none } }]
+}
+
+test "like a space, an unseen character is a mistake outside quotes, or alone on a line" {
+  c = each(" ", "\u{A0}", "\u{FEFF}")
+  line = each("{c}\"1\",", "\"1\"{c},", "{c}")
+  expect rows<Goods>("\u{FEFF}\"id\",item\n{line}\n") fails Mistake { line: some(2), .. }
+}

@@ -4,7 +4,7 @@ import time { Date }
 import ./exchange { Money }
 import ./fraction { Fraction }
 import ./quantity { Quantity }
-import ./sheet { Name }
+import ./sheet { Code, Name }
 
 pub type Basis = weight | value
 
@@ -36,13 +36,13 @@ ShipmentEntry is csv.Csv
 data InvoiceEntry {
   shipment: Name,
   item: Name,
-  code: Name,
+  code: Code,
   quantity: Quantity,
   unit: Name,
   weight: Fraction?,
   value: Fraction,
   currency: Name,
-  origin: Text?,
+  origin: Code?,
 }
 
 InvoiceEntry is csv.Csv

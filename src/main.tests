@@ -501,3 +501,26 @@ test "a space inside a code or an origin is kept, and so is anything inside an i
     expect result.stdout.contains("the sum of its lines: 60.00\n")
   })
 }
+
+test "misnamed day columns can't revive a quota that has ended" with scenarios {
+  with_example([], () => {
+    write_file(
+      "job/quotas.csv",
+      "quota,balance,unit,first day,last day\nCHEESE,10,kg,2020-01-01,2020-12-31\n",
+    )
+    expect run_command("job") == CommandResult {
+      exit_code: 2,
+      stderr: "duty: quotas.csv: line 1: the heading 'first day' is unknown, so correct it or add "
+        + "the missing columns, which may be added blank: first_day, last_day\n",
+    }
+  })
+}
+
+test "a misnamed origin column can't give one origin's tariff to all" with scenarios {
+  with_example([], () => {
+    write_file("job/tariffs.csv", "code,percent,per_unit,unit,quota,country\n0406.90,0,,,,MX\n")
+    result = run_command("job")
+    expect result.exit_code == 2 and result.stdout == ""
+    expect result.stderr.starts_with("duty: tariffs.csv: line 1: the heading 'country' is unknown")
+  })
+}

@@ -524,3 +524,52 @@ test "a misnamed origin column can't give one origin's tariff to all" with scena
     expect result.stderr.starts_with("duty: tariffs.csv: line 1: the heading 'country' is unknown")
   })
 }
+
+const tariff_columns: Str = "code,percent,per_unit,unit,quota"
+
+test "tariffs and quotas may have a spare column only with all their optional ones" with scenarios {
+  set_time_limit(120s)
+  (file, needed, row, optional, missing) = each(
+    ("quotas.csv", "quota,balance,unit", "Q,5,kg", "", "first_day, last_day"),
+    ("quotas.csv", "quota,balance,unit", "Q,5,kg", ",LAST_DAY,first_day", ""),
+    ("tariffs.csv", tariff_columns, "AB,1,,,", "", "origin, first_day, last_day"),
+    ("tariffs.csv", tariff_columns, "AB,1,,,", ",Origin", "first_day, last_day"),
+    ("tariffs.csv", tariff_columns, "AB,1,,,", ",first_day", "origin, last_day"),
+    ("tariffs.csv", tariff_columns, "AB,1,,,", ",origin,last_day", "first_day"),
+    ("tariffs.csv", tariff_columns, "AB,1,,,", ",first_day,last_day", "origin"),
+    ("tariffs.csv", tariff_columns, "AB,1,,,", ",first_day,last_day,origin", ""),
+  )
+  with_case([], () => {
+    for (spare, called) in [
+      ("note", "the heading 'note'"),
+      ("", "a blank heading"),
+      ("\u{A0}", "a blank heading"),
+    ] {
+      for line in [1, 3] {
+        for rows in ["", "\n,{row}{",".repeat(optional.count(","))}"] {
+          contents = "{"\n".repeat(line - 1)}{spare},{needed}{optional}{rows}"
+          result = run_every_column((name, text) => if name == file { contents } else { text })
+          if missing.is_empty() {
+            expect not result.stderr.contains(file)
+          } else {
+            expect result == CommandResult {
+              exit_code: 2,
+              stderr: "duty: {file}: line {line}: {called} is unknown, so correct it or add "
+                + "the missing columns, which may be added blank: {missing}\n",
+            }
+          }
+        }
+      }
+    }
+  })
+}
+
+test "the other files may have a spare column, even with no origin" with scenarios {
+  file = each("job/rates.csv", "job/shipments.csv", "job/invoices.csv")
+  spare = each("note", "")
+  with_example([], () => {
+    text = read_file(file) else panic("the example has that file")
+    write_file(file, text.replace("\n", ",{spare}\n"))
+    expect run_command("job").stdout == example_report
+  })
+}

@@ -55,9 +55,8 @@ compete for a quota in one folder. You can leave out rates.csv and quotas.csv if
 Only that folder is read, so a file in it can't be a link to one outside.
 
 The CSV files are UTF-8, with commas and a row of headings. Each needs all of its columns, in any
-order, and may have others. The optional ones count as blank if they're left out, but a file that
-has one of `first_day` and `last_day` needs both. Check how you spell their headings, since a column
-with an unknown heading is ignored. Write dates as 2027-01-31, and numbers as 1234.56.
+order. The optional ones count as blank if they're left out, but a file that has one of `first_day`
+and `last_day` needs both. Write dates as 2027-01-31, and numbers as 1234.56.
 
 | File | Columns | Notes |
 |-|-|-|
@@ -66,6 +65,10 @@ with an unknown heading is ignored. Write dates as 2027-01-31, and numbers as 12
 | tariffs.csv | `code`, `percent`, `per_unit`, `unit`, `quota`, and optionally `origin`, `first_day`, `last_day` | Give `percent`, `per_unit` or, for a compound tariff, both. `per_unit` is in the duty currency, and needs a `unit`. An ordinary row leaves `quota` blank, and every code needs one. A quota row names a quota, and has the tariff inside it. Codes and origins may share a quota. |
 | rates.csv | `first_day`, `last_day`, `base`, `quote`, `rate` | 1 `base` is worth `rate` of `quote`, on both days and between them. Either one has to be the duty currency. A currency's rates may leave gaps, but may not overlap. |
 | quotas.csv | `quota`, `balance`, `unit`, and optionally `first_day`, `last_day` | Each row is a period of its quota. `balance` is what's left of that period before the earliest shipment. |
+
+**A spare column is ignored, but tariffs.csv and quotas.csv may each have one only if that file has
+all of its optional columns,** which may be added blank. Otherwise an unknown heading, even a blank
+one, is a mistake, since it may be `country` for `origin`, or `first day` for `first_day`.
 
 **Each row is one line.** A line break (CR or LF) in any cell or heading is a mistake, even in
 quotes or in a column that isn't used, and the line where that cell begins is named. So a ditto mark

@@ -130,7 +130,8 @@ pub spec fn match_quotas(listings: Map<Text, Listing>, quotas: Map<Text, Calenda
 pub fn read(text: Str, quotas: Map<Text, Calendar>) -> Map<Text, Listing> {
   claim if succeeds { match_quotas(result, quotas) }
 
-  rows = sheet.rows<Entry>(text, optional: [["origin"], days.columns])
+  rows =
+    sheet.rows<Entry>(text, optional: [["origin"], days.columns], spares: :only_with_all_optional)
   var listings = Map<Text, Listing>()
   for row in rows {
     Entry { code, unit, quota: none, origin, .. } = row.cells else continue

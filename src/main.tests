@@ -215,8 +215,8 @@ test "a misspelled day column can't lift a tariff's limit" with scenarios {
     )
     expect run_command("job") == CommandResult {
       exit_code: 2,
-      stderr: "duty: tariffs.csv: line 2: last_day: there's no column with this name "
-        + "(no field matches 'last day')\n",
+      stderr: "duty: tariffs.csv: line 1: the heading 'last day' is unknown, so correct it or add "
+        + "the missing columns, which may be added blank: origin, last_day\n",
     }
   })
 }

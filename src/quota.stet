@@ -101,7 +101,7 @@ pub fn read(text: Str) -> Quotas {
   }
 
   var calendars = Map<Text, Calendar>(), balances = Map<Period, Quota>()
-  for row in sheet.rows<Balance>(text, optional: [days.columns]) {
+  for row in sheet.rows<Balance>(text, optional: [days.columns], spares: :only_with_all_optional) {
     Balance { quota: name, balance, unit, first_day, last_day } = row.cells
     period = Period { quota: name, days: days.in_row(row, first_day, last_day) }
     edit calendar = calendars.get_or_insert(name, Calendar { unit, periods: Timeline() })

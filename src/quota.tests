@@ -51,3 +51,8 @@ test "a quota's periods can't share a day, or differ in unit" {
   expect mistake_in("A,1,kg,", "quota,balance,unit,last_day\n")
     == "line 2: first_day: there's no column with this name"
 }
+
+test "a file of blank cells is empty, and has no headings to be unknown" {
+  expect mistake_in("", each("", "\u{FEFF}\r\n", ",,\n,,\n", `"", `)) == "no mistake"
+  expect mistake_in("A,1,kg", ",,\n").starts_with("line 1: a blank heading is unknown")
+}

@@ -23,15 +23,27 @@ pub data Row<T> { line: Int, cells: T }
 
 pub fn Row.mistake(self, message: Str) -> Mistake { Mistake { line: @line, message } }
 
+// When a sheet may have a column with an unknown heading, which could be an optional one misnamed.
+pub type Spares = allowed | only_with_all_optional
+
 // Every field of T needs a column, even an optional one, so that a misspelled heading can't drop a
 // charge. But each group of columns in `optional` may be left out as a whole, and is then blank.
-// Other columns are ignored, and so are the empty rows that spreadsheets leave.
-pub fn rows<T: csv.Csv + Owned>(text: Str, optional: [[Str]] = []) -> List<Row<T>> {
+// Spare columns are ignored where they're allowed, and so are the empty rows that spreadsheets
+// leave.
+pub fn rows<T: csv.Csv + Owned>(
+  text: Str,
+  optional: [[Str]] = [],
+  spares: Spares = :allowed,
+) -> List<Row<T>> {
   var found = List<Row<T>>()
   {
     trimmed = with_trimmed_cells(text)
     var reader = csv.named_reader(trimmed, ',')
     reader.rename_columns(name => name.lower_ascii())
+    if spares is :only_with_all_optional and not is_all_blank(text) {
+      check_spares(reader, csv.column_names<T>(), optional)
+    }
+
     var left_out = List<Str>()
     for group in optional {
       if not group.any(name => reader.names.has(name)) { left_out.extend(group) }
@@ -87,6 +99,23 @@ fn with_trimmed_cells(text: Str) -> Text {
   }
 
   trimmed
+}
+
+// An empty spreadsheet may be saved as blank cells, and those aren't headings.
+fn is_all_blank(text: Str) -> Bool { text.chars.all(c => is_unseen(c) or c is ',' | '"') }
+
+// The reader has read just the headings.
+fn check_spares(reader: csv.Reader, known: [Text], optional: [[Str]]) {
+  unknown = reader.names.first_where(name => not known.has(name)) else return
+  missing = optional.flat_map(group => group.filter(name => not reader.names.has(name)))
+  if missing.is_empty() { return }
+
+  heading = if unknown.is_empty() { "a blank heading" } else { "the heading '{unknown}'" }
+  fail Mistake {
+    line: reader.line,
+    message: "{heading} is unknown, so correct it or add the missing columns, "
+      + "which may be added blank: {missing.join(", ")}",
+  }
 }
 
 fn check_headings(headings: [Text], needed: [Text]) {

@@ -573,3 +573,22 @@ test "the other files may have a spare column, even with no origin" with scenari
     expect run_command("job").stdout == example_report
   })
 }
+
+const quota_in_doubt: [(Str, [u8])] = embed "../test/cases/quota_in_doubt/"
+const quota_not_in_doubt: [(Str, [u8])] = embed "../test/cases/quota_not_in_doubt/"
+
+test "a client is warned, once, that an earlier refused import may take their quota"
+    with scenarios {
+  with_case(quota_in_doubt, () => {
+    expect run_command("job --shipment S1")
+      == CommandResult { exit_code: 0, stdout: kept_report("s1.out") }
+    expect not run_command("job").stdout.contains("An earlier import")
+  })
+}
+
+test "they aren't warned of a later import, or of one in another period" with scenarios {
+  with_case(quota_not_in_doubt, () => {
+    expect run_command("job --shipment S1")
+      == CommandResult { exit_code: 0, stdout: kept_report("s1.out") }
+  })
+}

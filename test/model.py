@@ -3,7 +3,7 @@
 
 The model writes out the whole report, and the program's has to be the same, as do its standard
 error and its exit code. Apart from that, every printed equation has to be true. Every other folder
-is also run with --shipment.
+is also run with --shipment, and so is each shipment that draws on a quota after a refusal.
 """
 import datetime
 import math
@@ -35,6 +35,8 @@ OPTIONAL = {
     "tariffs": "origin first_day last_day",
     "invoices": "origin",
 }
+DOUBT = ("  An earlier import isn't estimated yet. "
+         "If it takes quota first, this shipment may pay more.")
 Period = namedtuple("Period", f"{COLUMNS['quotas']} {OPTIONAL['quotas']}", defaults=[None] * 2)
 Row = namedtuple("Row", f"{COLUMNS['tariffs']} {OPTIONAL['tariffs']}", defaults=[None] * 3)
 Shipment = namedtuple("Shipment", COLUMNS["shipments"])
@@ -188,6 +190,8 @@ class Model:
         self.left = {Period(*row): row[1] for row in job["quotas"]}
         self.report, self.errors = [], []
         self.alone = {}  # What a run with --shipment should give, by the shipment's name.
+        self.in_doubt = set()  # The periods that the refusals so far have put in doubt.
+        self.drew_after_refusal = []
 
     def step(self, label, arithmetic):
         self.report.append(f"    {label:15}{arithmetic}")
@@ -371,9 +375,12 @@ class Model:
         named = dict.fromkeys(self.period(lower, shipment.date) for _, lower in choices if lower)
         for period in named:
             if self.left.get(period):
+                self.in_doubt.add(period)
                 self.report.append(f"  It has drawn nothing from quota {called(period)}. "
                                    "Once it does, later shipments may pay more.")
         is_known = lines and all(ordinary for ordinary, _ in choices)
+        if not is_known:
+            self.in_doubt.update(p for p in self.left if covers(p, shipment.date))
         others = [p for p in self.left if covers(p, shipment.date) and p not in named]
         if not is_known and any(self.left[period] for period in others):
             self.report.append("  Not all of its goods are known. "
@@ -388,6 +395,7 @@ class Model:
         for shipment in sorted(map(Shipment._make, self.job["shipments"]), key=lambda s: s.date):
             lines = [Line(*row) for row in self.job["invoices"] if row[0] == shipment.shipment]
             start, first_error = len(self.report), len(self.errors)
+            before = dict(self.left)
             self.report.append(f"Shipment {shipment.shipment}, imported {shipment.date}")
             if reasons := self.reasons(shipment, lines):
                 self.refuse(shipment, lines, reasons)
@@ -396,7 +404,11 @@ class Model:
                 duty = self.assess(shipment, lines)
                 total += duty
             rows.append([shipment.shipment, shipment.date, "refused" if reasons else shown(duty)])
-            self.alone[shipment.shipment] = (self.report[:3] + self.report[start:],
+            drawn = {period for period in before if self.left[period] < before[period]}
+            if drawn and refused:
+                self.drew_after_refusal.append(shipment.shipment)
+            warning = [DOUBT] if drawn & self.in_doubt else []
+            self.alone[shipment.shipment] = (self.report[:3] + self.report[start:] + warning,
                                              self.errors[first_error:], 1 if reasons else 0)
             self.report.append("")
         rows.append(["Total", f"without {refused} refused" if refused else "", shown(total)])
@@ -448,7 +460,7 @@ NEEDED |= dict.fromkeys([
 NEEDED_ALONE = dict.fromkeys(["REFUSED", "Shipment duty", "had 0 kg left", "drawn nothing"], 30)
 
 os.mkdir("job")
-seen, seen_alone = Counter(), Counter()
+seen, seen_alone, warned = Counter(), Counter(), Counter()
 for seed in range(2000):
     rng = random.Random(seed)
     job = generate(rng)
@@ -467,6 +479,9 @@ for seed in range(2000):
     if seed % 2:
         alone = check_alone(model, rng.choice([*model.alone, "S9"]), seed)
         seen_alone.update({kind: alone.count(kind) for kind in NEEDED_ALONE})
+    for name in model.drew_after_refusal:
+        warned[DOUBT in check_alone(model, name, seed)] += 1
 
 assert all(seen[kind] > count for kind, count in NEEDED.items()), seen
 assert all(seen_alone[kind] > count for kind, count in NEEDED_ALONE.items()), seen_alone
+assert warned[True] > 100 and warned[False] > 100, warned

@@ -1,7 +1,7 @@
 # Notes
 
 ## Open questions about the spec
-- Should a shipment that's printed alone be warned that an earlier refused one may yet take its quota? For now it isn't, since that warning is under the other shipment.
+None.
 
 ## Rules that must always hold
 1. The freight shares of a shipment add back exactly to its freight.
@@ -15,10 +15,11 @@
 9. With `--shipment`, the report never shows another shipment's name, goods or values.
 10. Stray quotes never join rows, so they never show one client another's name, goods or values.
 11. Adding unseen characters, which README.md lists, around a cell's text never changes a duty.
+12. A shipment that's printed alone is warned exactly when it drew on a period in doubt, and isn't told whose import that is.
 
 ## Other rules
 - Freight is dutiable: a line's share is added to its value before the percentage is charged. Where it isn't, give it as 0.
-- A refused shipment draws nothing, and keeps no place in a quota. The report warns of that under the refusal, but not under the later shipments.
+- A refused shipment draws nothing, and keeps no place in a quota. The full report warns of that under the refusal, but not under the later shipments.
 - Among imports of the same day, a quota goes to the shipment that's listed first, and within a shipment to the line that's listed first. It isn't shared pro rata.
 - A quota is drawn even where its tariff is the dearer one, and the report then says that the ordinary tariff would charge less.
 - A line that's a valid row of CSV is read as it stands, even if it looks like a typing slip.
@@ -33,7 +34,7 @@
 - A split line's value is divided in proportion to quantity, and its duty is rounded once, not for each part.
 - Money prints with at least 2 decimal places, and with all of its digits. If they never end, it prints 6 and then "…".
 - The full report lists shipments in order of date, and numbers lines from 1 within each. Its total leaves out refused shipments, whose reasons also go to standard error.
-- A shipment that's printed alone reads just as it does in the full report. So the others still take their turns at the quotas, and its `Quota` steps say how much they left.
+- A shipment that's printed alone reads just as it does in the full report, apart from the warning that its quota is in doubt. So the others still take their turns at the quotas, and its `Quota` steps say how much they left.
 - The argument after `--shipment` is the name, even if it starts with a dash. Its spaces count, and an empty one names no shipment.
 - A refusal names the quota periods that its lines would draw on, if they have anything left. If it has no lines, or one with an unknown code, a missing origin or no ordinary row, it also warns that it may need any other period that covers its date and has something left.
 - A CSV file that's empty, or has only blank cells, has no headings and no rows. Any other needs its headings, even with no rows below them. No heading but a blank one may be repeated, even for a column that isn't used, and every line that isn't empty needs a cell for each heading.

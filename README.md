@@ -45,9 +45,17 @@ is given twice.
 
 The whole folder is still estimated, so the figures are those of the full report. Before you send it:
 - A `Quota` step says how much earlier imports have left, though not whose they were.
-- Other shipments' refusals aren't shown. If an earlier one is mended and takes the quota, this one
-  may pay more, and only the full report warns of that.
+- Other shipments' refusals aren't shown.
 - Send only the report. A mistake on standard error may be about another client's shipment.
+
+A refused shipment puts a quota's period in doubt if its warning names that period, or if not all of
+its goods are known and the period covers its date. If the shipment that you print draws more than 0
+from a period that an earlier one put in doubt, this line follows its `Shipment duty`:
+
+    An earlier import isn't estimated yet. If it takes quota first, this shipment may pay more.
+
+Earlier includes listed first on the same day, and it warns even if there's enough for both. The
+full report doesn't have this line, since it warns under the refusal.
 
 ## The folder
 Start from a copy of [example/](example). No file is ever changed, so put all the shipments that

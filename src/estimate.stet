@@ -1,6 +1,6 @@
 // Estimates a batch of shipments in order of import date, which is the order that they get quota
 // in.
-part ledger, misuse
+part doubt, ledger, misuse
 
 import time { Date }
 import ./exchange { Rates }

@@ -122,7 +122,7 @@ fn Estimate.printed(self, position: Size) -> Text {
   working.show(shipment, outcome)
 }
 
-test "whenever mending a refusal changes a later shipment, the report had warned of it" (
+test "whenever mending a refusal changes a later shipment, both reports had warned of it" (
   a: Cargo,
   b: Cargo,
   c: Cargo,
@@ -134,6 +134,9 @@ test "whenever mending a refusal changes a later shipment, the report had warned
     expect flawed.refused_count() == 1
     if flawed.printed(2) != mended.printed(2) {
       expect flawed.printed(1).contains("later shipments may pay more")
+      expect flawed.is_in_doubt(2)
     }
+
+    expect not flawed.is_in_doubt(0) and not flawed.is_in_doubt(1) and not mended.is_in_doubt(2)
   }
 }

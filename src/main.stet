@@ -86,9 +86,10 @@ spec fn is_named(shipment: Shipment, argument: Str) -> Bool {
 fn print_one(found: Estimate, name: Str) -> u8 {
   claim if succeeds {
     if any (shipment, _) in found.outcomes { is_named(shipment, name) } {
-      any (shipment, outcome) in found.outcomes {
+      any at, (shipment, outcome) in found.outcomes {
         is_named(shipment, name)
-          and io.printed() == report.alone(found.currency, shipment, outcome).bytes
+          and io.printed()
+            == report.alone(found.currency, shipment, outcome, found.is_in_doubt(at)).bytes
           and result == if outcome is :refused(_, _) { 1 } else { 0 }
       }
     } else {
@@ -97,10 +98,12 @@ fn print_one(found: Estimate, name: Str) -> u8 {
   }
 
   wanted = system.raw_name_bytes(name)
-  (shipment, outcome) = found.outcomes.first_where(pair => pair.0.name.bytes == wanted)
+  position = found.outcomes.find_where(pair => pair.0.name.bytes == wanted)
     else return io.report(2, "duty: no shipment is named {system.unquoted_line(name)}")
 
-  io.with_stdout(add => add(report.alone(found.currency, shipment, outcome)))
+  (shipment, outcome) = found.outcomes[position]
+  is_in_doubt = found.is_in_doubt(position)
+  io.with_stdout(add => add(report.alone(found.currency, shipment, outcome, is_in_doubt)))
   log_refusal(shipment, outcome)
   if outcome is :refused(_, _) { 1 } else { 0 }
 }

@@ -16,8 +16,14 @@ pub fn write<E>(estimate: Estimate, add: fn([u8]) fails E) fails E {
 }
 
 // This isn't given the estimate, so it has no other shipment to show.
-pub fn alone(currency: Str, shipment: Shipment, outcome: Outcome) -> Text {
-  opening(currency) + working.show(shipment, outcome)
+pub fn alone(currency: Str, shipment: Shipment, outcome: Outcome, is_in_doubt: Bool) -> Text {
+  var text = opening(currency) + working.show(shipment, outcome)
+  if is_in_doubt {
+    text += "  An earlier import isn't estimated yet. "
+      + "If it takes quota first, this shipment may pay more.\n"
+  }
+
+  text
 }
 
 fn opening(currency: Str) -> Text {

@@ -592,3 +592,13 @@ test "they aren't warned of a later import, or of one in another period" with sc
       == CommandResult { exit_code: 0, stdout: kept_report("s1.out") }
   })
 }
+
+const rate_and_weight: [(Str, [u8])] = embed "../test/cases/rate_and_weight/"
+
+test "a refusal gives the rates, then the weights, then the lines' other reasons" with scenarios {
+  with_case(rate_and_weight, () => {
+    result = run_command("job --shipment S1")
+    expect result.exit_code == 1 and result.stdout == kept_report("s1.out")
+    expect result.stderr.contains("line 2 has no weight")
+  })
+}

@@ -61,3 +61,14 @@ test "freight is never dropped for want of something to spread it by" {
   expect values_of("5,USD,value", ["1,0,USD"])
     == "the freight can't be spread by value, since every line's value is 0"
 }
+
+test "a missing rate doesn't hide what's wrong with the weights" {
+  no_rate = "no exchange rate for GBP covers 2027-01-10: there's none for any date"
+  (freight, goods) = each(("GBP", "USD"), ("USD", "GBP"))
+  expect values_of("5,{freight},weight", ["0,1,{goods}", ",1,USD"])
+    == "{no_rate}; line 2 has no weight, and the freight is spread by weight"
+  expect values_of("5,{freight},weight", ["0,1,{goods}", "0,1,USD"])
+    == "{no_rate}; the freight can't be spread by weight, since every line's weight is 0"
+  expect values_of("5,{freight},value", [",0,{goods}"]) == no_rate
+  expect values_of("0,{freight},weight", [",1,GBP"]) == no_rate
+}

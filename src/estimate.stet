@@ -65,10 +65,22 @@ spec fn Outcome.is_of(self, shipment: Shipment, tables: Tables) -> Bool {
     :refused(reasons, _) => not reasons.is_empty()
       and (shipment.lines.is_empty()
         or valuation.name_missing_rates(reasons, shipment, tables.rates))
+      and name_line_problems(reasons, shipment, tables)
       and every reason in reasons {
         valuation.is_obstacle(reason, shipment, tables.rates, tables.rules)
           or is_tariff_problem(reason, shipment, tables)
       }
+  }
+}
+
+// Whether the reasons name all that's wrong with the lines' weights and tariffs, so that none hides
+// another.
+spec fn name_line_problems(reasons: [Reason], shipment: Shipment, tables: Tables) -> Bool {
+  every reason: Reason {
+    if valuation.is_weight_problem(reason, shipment)
+        or is_tariff_problem(reason, shipment, tables) {
+      reasons.has(reason)
+    }
   }
 }
 
@@ -291,6 +303,10 @@ fn Tables.period_on(self, quota: Str, date: Date) -> read Period? {
 
 fn tariff_problems(shipment: Shipment, tables: Tables) -> List<Reason> {
   claim every reason in result { is_tariff_problem(reason, shipment, tables) }
+  claim every reason: Reason {
+    if is_tariff_problem(reason, shipment, tables) { result.has(reason) }
+  }
+
   claim if result.is_empty() {
     every line in shipment.lines { has_tariff(line, shipment.date, tables) }
   }

@@ -92,13 +92,21 @@ pub spec fn is_obstacle(reason: Reason, shipment: Shipment, rates: Rates, rules:
     :no_rate(gap) => gap.date == shipment.date
       and uses_currency(shipment, gap.currency)
       and not rates.covers(gap.currency, gap.date)
-    :no_weight(number) => shipment.freight?.basis == :weight and lacks_weight(lines, number)
-    :nothing_to_spread_by(:weight) => shipment.freight?.basis == :weight
-      and every line in lines { line.weight is some(weight) and weight.top() == 0 }
+    :no_weight(_) | :nothing_to_spread_by(:weight) => is_weight_problem(reason, shipment)
     :nothing_to_spread_by(:value) => shipment.freight?.basis == :value
       and every line in lines { is_worthless(line, shipment, rates, rules) }
     :no_tariff(_, _) | :no_origin(_, _) | :no_row(_, _, _, _) => false
     :no_period(_, _, _) | :wrong_unit(_, _, _) => false
+  }
+}
+
+pub spec fn is_weight_problem(reason: Reason, shipment: Shipment) -> Bool {
+  lines = shipment.lines
+  shipment.freight?.basis == :weight and match reason {
+    :no_weight(number) => lacks_weight(lines, number)
+    :nothing_to_spread_by(:weight) => not lines.is_empty()
+      and every line in lines { line.weight is some(weight) and weight.top() == 0 }
+    else => false
   }
 }
 
@@ -138,6 +146,9 @@ pub fn value(shipment: Shipment, rates: Rates, rules: Rules) -> Valuation {
     not refused.reasons.is_empty()
       and (every reason in refused.reasons { is_obstacle(reason, shipment, rates, rules) })
       and (shipment.lines.is_empty() or name_missing_rates(refused.reasons, shipment, rates))
+      and every reason: Reason {
+        if is_weight_problem(reason, shipment) { refused.reasons.has(reason) }
+      }
   }
 
   if shipment.lines.is_empty() { fail Refused { reasons: [:no_lines] } }

@@ -267,12 +267,13 @@ class Model:
             return ["it has no invoice lines"]
         found = [self.no_rate(currency, shipment.date) for currency in self.foreign(shipment, lines)
                  if not self.rate(currency, shipment.date)]
-        if shipment.freight and not found:
+        if shipment.freight and (shipment.freight_by == "weight" or not found):
             basis, weights = shipment.freight_by, self.weights(shipment, lines)
-            found = [f"line {n} has no weight, and the freight is spread by weight"
-                     for n, weight in enumerate(weights, 1) if weight is None]
-            if not found and not any(weights):
-                found = [f"the freight can't be spread by {basis}, since every line's {basis} is 0"]
+            found += [f"line {n} has no weight, and the freight is spread by weight"
+                      for n, weight in enumerate(weights, 1) if weight is None]
+            if all(weight == 0 for weight in weights):
+                found.append(f"the freight can't be spread by {basis}, "
+                             f"since every line's {basis} is 0")
         for n, line in enumerate(lines, 1):
             tariffs = self.tariffs(line.code)
             ordinary, lower = self.choose(line, shipment.date)

@@ -31,7 +31,8 @@ rate, to show a refusal.
 
 A shipment is refused if it needs an exchange rate, a tariff, a quota's period, an origin or a
 weight that isn't there, if a line is counted in another unit than its code's tariffs or quotas, or
-if there's nothing to spread its freight by.
+if there's nothing to spread its freight by. The refusal gives the rates first, then the weights, and
+then the lines' other reasons. Freight by value is only checked once no rate is missing.
 
 ## One shipment, for its client
 

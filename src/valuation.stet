@@ -152,14 +152,24 @@ pub fn value(shipment: Shipment, rates: Rates, rules: Rules) -> Valuation {
   }
 
   if shipment.lines.is_empty() { fail Refused { reasons: [:no_lines] } }
+  problems = weight_problems(shipment)
+  if not problems.is_empty() {
+    fail Refused { reasons: missing_rates(shipment, rates) + problems }
+  }
 
   var goods = List<Conversion>()
-  for line in shipment.lines { goods.push(convert(line.goods, shipment, rates, rules)) }
+  for done, line in shipment.lines {
+    invariant goods.size == done and every i, conversion in goods {
+      is_conversion(conversion, shipment.lines[i].goods, shipment, rates, rules)
+    }
+
+    goods.push(convert(line.goods, shipment, rates, rules))
+  }
 
   freight: Spread? = if shipment.freight is some(bill) {
     cost = convert(bill.cost, shipment, rates, rules)
     weights = match bill.basis {
-      :weight => weights_of(shipment.lines)
+      :weight => shipment.lines.map(line => line.weight else panic("a missing weight is refused"))
       :value => goods.map(conversion => conversion.value.amount)
     }
 
@@ -179,6 +189,10 @@ pub fn value(shipment: Shipment, rates: Rates, rules: Rules) -> Valuation {
 }
 
 fn convert(money: Money, shipment: Shipment, rates: Rates, rules: Rules) -> Conversion {
+  claim succeeds == rates.covers(money.currency, shipment.date)
+  claim if succeeds { is_conversion(result, money, shipment, rates, rules) }
+  claim if fails Refused(refused) { refused.reasons == missing_rates(shipment, rates) }
+
   rates.convert(money, shipment.date, rules.roundings.get(:conversions)) catch _ {
     fail Refused { reasons: missing_rates(shipment, rates) }
   }
@@ -205,22 +219,20 @@ fn missing_rates(shipment: Shipment, rates: Rates) -> List<Reason> {
   reasons
 }
 
-fn weights_of(lines: [Line]) -> List<Fraction> {
-  claim if succeeds {
-    result.size == lines.size and every i, line in lines { line.weight == result[i] }
+// Weights need no rate, so unlike values they can be checked even if one is missing.
+fn weight_problems(shipment: Shipment) -> List<Reason> {
+  require not shipment.lines.is_empty()
+  claim every reason: Reason { result.has(reason) == is_weight_problem(reason, shipment) }
+
+  if shipment.freight?.basis != :weight { return [] }
+  if shipment.lines.all(line => line.weight is some(weight) and weight.is_zero()) {
+    return [:nothing_to_spread_by(:weight)]
   }
 
-  claim if fails Refused(refused) {
-    not refused.reasons.is_empty() and every reason in refused.reasons {
-      reason is :no_weight(number) and lacks_weight(lines, number)
-    }
+  var reasons = List<Reason>()
+  for i, line in shipment.lines {
+    if line.weight is none { reasons.push(:no_weight(i + 1)) }
   }
 
-  var weights = List<Fraction>(), reasons = List<Reason>()
-  for i, line in lines {
-    if line.weight is some(weight) { weights.push(weight) } else { reasons.push(:no_weight(i + 1)) }
-  }
-
-  if not reasons.is_empty() { fail Refused { reasons } }
-  weights
+  reasons
 }

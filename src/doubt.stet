@@ -1,18 +1,39 @@
 // Whether a shipment may yet lose its quota to an earlier one that's refused.
 part of estimate
 
-// `date` is the refused shipment's. If `may_need_others` is false though some of its goods are
-// unknown, the other periods had nothing left, so no later shipment can have drawn on one.
-fn QuotasAtStake.include_any(self, drawn: Set<Period>, date: Date) -> Bool {
-  claim result == any period: Period {
-    drawn.has(period) and (@periods.has(period) or (@may_need_others and period.days.covers(date)))
+// The periods that refusals name, and the dates of those that may need others. One with unknown
+// goods has its date left out only if the other periods had nothing left for anyone to draw.
+data Doubts { periods: Set<Period>, dates: Set<Date> }
+
+fn doubts_from(outcomes: [(Shipment, Outcome)]) -> Doubts {
+  claim every period: Period {
+    result.periods.has(period) == any (_, outcome) in outcomes {
+      outcome is :refused(_, quotas) and quotas.periods.has(period)
+    }
   }
 
-  if @periods.any(period => drawn.has(period)) { return true }
-  @may_need_others
-    and drawn.any(
-      period => not period.days.ends_before(date) and not period.days.starts_after(date)
-    )
+  claim every date: Date {
+    result.dates.has(date) == any (shipment, outcome) in outcomes {
+      outcome is :refused(_, quotas) and quotas.may_need_others and shipment.date == date
+    }
+  }
+
+  var periods = Set<Period>(), dates = Set<Date>()
+  for (shipment, outcome) in outcomes {
+    :refused(_, quotas) = outcome else continue
+    periods.extend(quotas.periods)
+    if quotas.may_need_others { dates.add(shipment.date) }
+  }
+
+  Doubts { periods, dates }
+}
+
+fn Doubts.include(self, period: Period) -> Bool {
+  claim result
+    == (@periods.has(period) or any date: Date { @dates.has(date) and period.days.covers(date) })
+
+  @periods.has(period)
+    or @dates.any(date => not period.days.ends_before(date) and not period.days.starts_after(date))
 }
 
 spec fn draw_on(lines: [AssessedLine], period: Period) -> Bool {
@@ -46,8 +67,6 @@ pub fn Estimate.is_in_doubt(self, position: Size) -> Bool {
   }
 
   :assessed(found) = @outcomes[position].1 else return false
-  drawn = periods_drawn(found.lines)
-  @outcomes[..position].any(((earlier, outcome)) => {
-    outcome is :refused(_, quotas) and quotas.include_any(drawn, earlier.date)
-  })
+  doubts = doubts_from(@outcomes[..position])
+  periods_drawn(found.lines).any(period => doubts.include(period))
 }

@@ -38,4 +38,3 @@ None.
 - The argument after `--shipment` is the name, even if it starts with a dash. Its spaces count, and an empty one names no shipment.
 - A refusal names the quota periods that its lines would draw on, if they have anything left. If it has no lines, or one with an unknown code, a missing origin or no ordinary row, it also warns that it may need any other period that covers its date and has something left.
 - A CSV file that's empty, or has only blank cells, has no headings and no rows. Any other needs its headings, even with no rows below them. No heading but a blank one may be repeated, even for a column that isn't used, and every line that isn't empty needs a cell for each heading.
-- Only the first mistake in the files is reported.

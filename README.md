@@ -89,9 +89,6 @@ all Unicode white space apart from CR and LF, U+00AD, U+200B to U+200F, U+202A t
 U+2069, and U+FEFF. A cell with nothing else is blank. Inside a code or an origin, any of them but
 the plain space is a mistake. Inside other cells they're kept.
 
-Don't use a decimal comma. A rate that's typed as 1,1 is read as 1, if the row leaves room for the
-rest in a spare column.
-
 ## Origins, days and periods
 A tariff row or a quota's period covers its first and last days and those between, and a blank day
 means no limit. Origins match exactly, and a tariff row with a blank origin is general. Of a code's
@@ -138,12 +135,19 @@ Freight shares and split values have no mode, since they have to add back. Each 
 what's left goes a step at a time to those that lost the most, or to the first of a tie. If the
 amount being shared isn't a whole number of steps, one share also carries the odd piece.
 
+## Limits
+- An origin or a tariff row's code that's written another way (`cn`, `N/A`, `CN, HK`, `406.9`) can
+  leave goods on the general tariff.
+- A comma in a number, a last cell cut short and rows pasted twice can go unnoticed. A rate that's
+  typed as 1,1 is read as 1, if the row leaves room for the rest in a spare column.
+- The one mistake that's reported needn't be the first.
+- Very large folders can be slow without a rule for line duty, even with other rounding rules.
+
 ## What's proved, and what's only tested
 The proofs cover the calculation, and which shipment `--shipment` prints. They don't cover reading
 the files, or the words and numbers as they're printed. So a file that's misread can still give a
-wrong duty, or put one client's goods in another's shipment, as the cases in
-[REVIEWS.md](REVIEWS.md) do. The claims are on `Estimate.new`, in src/estimate.stet, and in
-src/main.stet.
+wrong duty, as the slips under "Limits" do. The claims are on `Estimate.new`, in src/estimate.stet,
+and in src/doubt.stet and src/main.stet.
 
 **Proved,** for every calculation that finishes:
 - Every shipment is taken once, in order of date, and within a day in the order that it was given.
@@ -173,19 +177,26 @@ src/main.stet.
   each line a tariff, and an origin and a quota's period where those are needed.
 - A shipment that has all it needs is never refused. A refusal gives at least one reason, and what
   each says is missing or wrong really is. If the shipment has lines, every missing rate is named.
+- A refusal names every line that lacks a tariff, an origin or a quota's period, or has the wrong
+  unit. With freight by weight, it names every line that has no weight, and says if all weigh 0.
 - With `--shipment`, the report is made from the named shipment alone, with no other shipment and no
   closing tables. If no shipment has that name, there's no report.
+- That shipment counts as in doubt exactly when it drew more than 0 from a period that an earlier
+  refusal's warning names, or that covers the date of an earlier refusal that warns of unknown
+  goods. Its report is given just that yes or no. What a refusal warns of is only tested, and so is
+  printing the line.
 
 **Checked on every run:** adding fractions relies on a library's greatest common divisor, which
 isn't proved. Its answer is checked, and the program would stop rather than use a wrong one.
 
 **Only tested:**
 - Reading the files: that each number, date and rule is read as it's written, that each invoice line
-  goes to its own shipment, and that no row is lost, whatever their order.
+  goes to its own shipment, and that no row is lost, whatever their order. So are the rules on line
+  breaks, unseen characters and spare columns.
 - Which shares get the steps that are left over.
 - The advice: the dates on either side of a missing rate, the quotas that a refusal warns of, and
   the note that a line would pay less without its quota.
-- That a refusal gives the reasons of all its lines, and their order.
+- The order of a refusal's reasons.
 - Reading the command line.
 - With `--shipment`: that the shipment you name is found, that the others still take their turns at
   the quotas, and that their refusals stay off standard error.
@@ -193,7 +204,8 @@ isn't proved. Its answer is checked, and the program would stop rather than use 
 
 On 2,000 generated folders, half of them with origins and days, the whole report, the standard error
 and the exit code are compared with those of a separate model, test/model.py. Half of them are also
-run with `--shipment`. Those folders have no mistakes in their files, which are tested by examples.
+run with `--shipment`, as is every shipment that draws on a quota after a refusal. Those folders have
+no mistakes in their files, which are tested by examples, and stray quotes by generated sheets.
 
 100,000 invoice lines take about 2 seconds with the example's rules. With no rounding at all they
 can take 25 to 60 seconds and 500 MB or more, and five times as many can take 4 minutes, since the

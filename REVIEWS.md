@@ -1,4 +1,5 @@
 # Reviews
+Bugs 1, 2 and 4 have since been fixed, and README.md gives bug 3 among its limits.
 
 ## 2027-01-06, of f77d2a1
 I ran the built program on about 200 odd folders and command lines: line endings and encodings,

@@ -46,9 +46,7 @@ fn periods_drawn(lines: [AssessedLine]) -> Set<Period> {
   claim every period: Period { result.has(period) == draw_on(lines, period) }
 
   var drawn = Set<Period>()
-  for done, line in lines {
-    invariant every period: Period { drawn.has(period) == draw_on(lines[..done], period) }
-
+  for line in lines {
     if line.quota_use is some(used) and used.draw.inside > 0 { drawn.add(used.period) }
   }
 

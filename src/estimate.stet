@@ -283,11 +283,13 @@ fn decide(shipment: Shipment, tables: Tables, edit quotas: Map<Period, Quota>) -
   for i, line in shipment.lines {
     invariant lines.size == i and have_no_draw_after(quotas, shipment.date)
 
-    // The lines so far explain every change to the quotas, and the lemma below adds one more.
+    // The lines so far explain every change to the quotas.
     invariant take_turns(lines, old quotas) and account_for(lines, old quotas, quotas)
 
     spec before = quotas
     next = assess_line(line, valued.customs_values[i].amount, shipment.date, tables, edit quotas)
+
+    // This extends the invariant by one more line.
     proof one_after_another(lines, [next], old quotas, before, quotas)
     lines.push(next)
   }

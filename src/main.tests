@@ -394,7 +394,8 @@ test "one inside an origin is a mistake" with scenarios {
     )
     expect run_command("job") == CommandResult {
       exit_code: 2,
-      stderr: "duty: tariffs.csv: line 3: origin: has an unseen character inside it, so retype it\n",
+      stderr: "duty: tariffs.csv: line 3: origin: "
+        + "has an unseen character inside it, so retype it\n",
     }
   })
 }

@@ -1,4 +1,4 @@
-import ./helpers { undated }
+import ./helpers { shipments_of, undated }
 import ./working
 
 // Each kilogram is worth 1. Cheese and curd share a quota of 100 kg, inside which they pay 10% and
@@ -18,14 +18,11 @@ fn estimate_of(shipment_rows: Str, lines: [(Str, Str, Int, Str)]) -> Estimate {
       """,
     calendars,
   )
-  var shipments =
-    shipment.read("shipment,date,freight,freight_currency,freight_by\n{shipment_rows}")
-  var invoices = "shipment,item,code,quantity,unit,weight,value,currency"
+  var invoice_rows = ""
   for (name, code, kilograms, currency) in lines {
-    invoices.add("\n{name},goods,{code},{kilograms},kg,,{kilograms},{currency}")
+    invoice_rows.add("{name},goods,{code},{kilograms},kg,,{kilograms},{currency}\n")
   }
 
-  shipment.add_invoices(edit shipments, invoices)
   tables = Tables {
     rules: rulebook.read("duty in USD"),
     rates: exchange.read("", "USD"),
@@ -33,7 +30,7 @@ fn estimate_of(shipment_rows: Str, lines: [(Str, Str, Int, Str)]) -> Estimate {
     calendars,
   }
 
-  Estimate(shipments.values(), tables, balances)
+  Estimate(shipments_of(shipment_rows, invoice_rows).values(), tables, balances)
 }
 
 // Each shipment's line duties, or the reasons for refusing it.

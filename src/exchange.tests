@@ -1,4 +1,4 @@
-import ./helpers { day, number }
+import ./helpers { day, mistake_in, number }
 
 const heading = "first_day,last_day,base,quote,rate\n"
 
@@ -9,15 +9,12 @@ const sample = heading + """
   2027-01-01,2027-01-31,USD,JPY,150
   """
 
+fn rates_of(text: Str) -> Rates { read(text, "USD") }
+
 fn hundred_in_dollars(currency: Str, date: Str) -> Text {
   money = Money { amount: number("100"), currency }
-  conversion = read(sample, "USD").convert(money, day(date), none) catch e { return "{e}" }
+  conversion = rates_of(sample).convert(money, day(date), none) catch e { return "{e}" }
   "{conversion.value.amount}"
-}
-
-fn mistake_in(text: Str) -> Text {
-  _ = read(text, "USD") catch e { return "{e}" }
-  "no mistake"
 }
 
 test "a rate covers its first day and its last" {
@@ -44,40 +41,44 @@ test "a date with no rate is explained" {
 }
 
 test "two rates can't cover one day, whichever way they're quoted" {
-  expect mistake_in(sample + "\n2027-01-31,2027-02-28," + each("EUR,USD,1.1", "USD,EUR,0.9"))
-    == "line 5: another rate for EUR also covers 2027-01-31"
-  expect mistake_in(sample + "\n2027-02-01,2027-02-28,USD,EUR,0.9") == "no mistake"
+  expect mistake_in(
+    () => rates_of(sample + "\n2027-01-31,2027-02-28," + each("EUR,USD,1.1", "USD,EUR,0.9"))
+  ) == "line 5: another rate for EUR also covers 2027-01-31"
+  expect mistake_in(() => rates_of(sample + "\n2027-02-01,2027-02-28,USD,EUR,0.9")) == "no mistake"
 }
 
 test "a rate that makes no sense is a mistake" {
-  expect mistake_in(heading + "2027-01-02,2027-01-01,EUR,USD,1")
+  expect mistake_in(() => rates_of(heading + "2027-01-02,2027-01-01,EUR,USD,1"))
     == "line 2: last_day is before first_day"
-  expect mistake_in(heading + "2027-01-01,2027-01-01," + each("EUR,GBP,1", "USD,USD,1"))
-    == "line 2: either base or quote has to be the duty currency, USD"
-  expect mistake_in(heading + "2027-01-01,2027-01-01,EUR,USD,0") == "line 2: rate: must be above 0"
+  expect mistake_in(
+    () => rates_of(heading + "2027-01-01,2027-01-01," + each("EUR,GBP,1", "USD,USD,1"))
+  ) == "line 2: either base or quote has to be the duty currency, USD"
+  expect mistake_in(() => rates_of(heading + "2027-01-01,2027-01-01,EUR,USD,0"))
+    == "line 2: rate: must be above 0"
 }
 
 test "a sheet may come from a spreadsheet" {
-  expect mistake_in(
-    "\u{FEFF}Rate, Base,Quote,Source,First_day,Last_day\r\n,,,,,\r\n"
-      + " 1.1 ,EUR,USD,\"Bank, central\",2027-01-01,2027-01-31\r\n"
-  ) == "no mistake"
+  saved = "\u{FEFF}Rate, Base,Quote,Source,First_day,Last_day\r\n,,,,,\r\n"
+    + " 1.1 ,EUR,USD,\"Bank, central\",2027-01-01,2027-01-31\r\n"
+  expect mistake_in(() => rates_of(saved)) == "no mistake"
 }
 
 test "a lone row isn't mistaken for the headings of an empty sheet" {
-  expect mistake_in("2027-01-01,2027-01-31,EUR,USD,1.1")
+  expect mistake_in(() => rates_of("2027-01-01,2027-01-31,EUR,USD,1.1"))
     == "line 1: first_day: there's no column with this name"
-  expect mistake_in(each("", "\n", ",,,\n", heading)) == "no mistake"
+  expect mistake_in(() => rates_of(each("", "\n", ",,,\n", heading))) == "no mistake"
 }
 
 test "a cell that doesn't fit is named by its line and column" {
-  expect mistake_in(heading + "2027-02-30,2027-03-01,EUR,USD,1")
+  expect mistake_in(() => rates_of(heading + "2027-02-30,2027-03-01,EUR,USD,1"))
     == "line 2: first_day: must be a date, such as 2026-01-02"
-  expect mistake_in(heading + "2027-02-01,2027-03-01,EUR,USD,-1")
+  expect mistake_in(() => rates_of(heading + "2027-02-01,2027-03-01,EUR,USD,-1"))
     == "line 2: rate: must be a number of 0 or more, written like 1234.56"
-  expect mistake_in(heading + "2027-02-01,2027-03-01,,USD,1") == "line 2: base: can't be blank"
-  expect mistake_in(heading + "2027-02-01,2027-03-01,EUR,USD,1,1")
+  expect mistake_in(() => rates_of(heading + "2027-02-01,2027-03-01,,USD,1"))
+    == "line 2: base: can't be blank"
+  expect mistake_in(() => rates_of(heading + "2027-02-01,2027-03-01,EUR,USD,1,1"))
     == "line 2: a row has a different number of cells than the header"
-  expect mistake_in("first_day,last_day,base,quote,rat\n2027-02-01,2027-03-01,EUR,USD,1")
-    == "line 2: rate: there's no column with this name (no field matches 'rat')"
+  expect mistake_in(
+    () => rates_of("first_day,last_day,base,quote,rat\n2027-02-01,2027-03-01,EUR,USD,1")
+  ) == "line 2: rate: there's no column with this name (no field matches 'rat')"
 }

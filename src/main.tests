@@ -1,5 +1,6 @@
 // These tests run the real main on a simulated machine, whose folder `job` starts as the example.
 import server/scenarios { CommandResult, read_file, run_command, start_command, write_file }
+import ./helpers { invoice_headings, shipment_headings, tariff_headings }
 
 const example: [(Str, [u8])] = embed "../example/"
 const example_report: Str = embed "../test/example.out"
@@ -15,11 +16,8 @@ fn with_example(without: [Str], scene: fn()) {
 }
 
 fn write_shipment(row: Str, invoice_rows: Str) {
-  write_file("job/shipments.csv", "shipment,date,freight,freight_currency,freight_by\n{row}")
-  write_file(
-    "job/invoices.csv",
-    "shipment,item,code,quantity,unit,weight,value,currency\n{invoice_rows}",
-  )
+  write_file("job/shipments.csv", "{shipment_headings}\n{row}")
+  write_file("job/invoices.csv", "{invoice_headings}\n{invoice_rows}")
 }
 
 test "the example is estimated, apart from the shipment that has no rate" with scenarios {
@@ -73,7 +71,7 @@ test "a line that lacks an origin, a row or a period is refused" with scenarios 
 
 test "rates and quotas can be left out when nothing needs them" with scenarios {
   with_example(["rates.csv", "quotas.csv"], () => {
-    write_file("job/tariffs.csv", "code,percent,per_unit,unit,quota\nX,5,,,")
+    write_file("job/tariffs.csv", "{tariff_headings}\nX,5,,,")
     write_shipment("A,2027-01-01,0,,", "A,bolts,X,1,kg,,10,USD")
     result = run_command("job")
     expect result.exit_code == 0 and result.stderr == ""
@@ -129,7 +127,7 @@ test "so does a refusal for a mistyped code, or for having no lines" with scenar
 
 test "a line is told when its quota costs it more" with scenarios {
   with_example([], () => {
-    write_file("job/tariffs.csv", "code,percent,per_unit,unit,quota\nX,5,,,\nX,,1,kg,CHEESE")
+    write_file("job/tariffs.csv", "{tariff_headings}\nX,5,,,\nX,,1,kg,CHEESE")
     write_shipment("A,2027-01-01,0,,", "A,Brie,X,2,kg,,10,USD")
     expect run_command("job").stdout.contains(
       "Line duty      2.00\n    Note           without the quota, this line would pay only 0.50\n"
@@ -168,7 +166,7 @@ test "the largest quantities and the last date are estimated exactly" with scena
   most = "9223372036854.775807"
   with_example([], () => {
     write_file("job/quotas.csv", "quota,balance,unit\nQ,{most},kg")
-    write_file("job/tariffs.csv", "code,percent,per_unit,unit,quota\nX,,2,kg,\nX,,1,kg,Q")
+    write_file("job/tariffs.csv", "{tariff_headings}\nX,,2,kg,\nX,,1,kg,Q")
     write_file("job/rules.txt", "duty in USD")
     write_shipment(
       "B,9999-12-31,0,,\nA,0001-01-01,0,,",
@@ -195,8 +193,7 @@ test "a quantity or a balance that a spreadsheet has shortened is a mistake" wit
     (
       "invoices.csv",
       "quantity",
-      "shipment,item,code,quantity,unit,weight,value,currency\n"
-        + "KOBE-12,Pins,8211.92,1.23457E+11,each,,10,USD",
+      "{invoice_headings}\n" + "KOBE-12,Pins,8211.92,1.23457E+11,each,,10,USD",
     ),
   )
   with_example([], () => {
@@ -211,7 +208,7 @@ test "a misspelled day column can't lift a tariff's limit" with scenarios {
   with_example([], () => {
     write_file(
       "job/tariffs.csv",
-      "code,percent,per_unit,unit,quota,first_day,last day\n0406.90,10,,,,2026-01-01,2026-12-31\n",
+      "{tariff_headings},first_day,last day\n0406.90,10,,,,2026-01-01,2026-12-31\n",
     )
     expect run_command("job") == CommandResult {
       exit_code: 2,
@@ -226,7 +223,7 @@ test "rows that share a day are a mistake, even if no line needs them" with scen
     write_file(
       "job/tariffs.csv",
       """
-        code,percent,per_unit,unit,quota,origin,first_day,last_day
+        {tariff_headings},origin,first_day,last_day
         0406.90,10,,,,,,
         0406.90,2,,,,NZ,2027-06-30,
         0406.90,3,,,,NZ,,2027-06-30
@@ -347,7 +344,7 @@ test "the option needs one name, once" with scenarios {
 test "stray quotes can't put one client's goods in another's report" with scenarios {
   (first, second) = each((`"`, `"`), (`"one`, `pipe 6"`))
   with_example([], () => {
-    write_file("job/tariffs.csv", "code,percent,per_unit,unit,quota\nA,10,,,\n")
+    write_file("job/tariffs.csv", "{tariff_headings}\nA,10,,,\n")
     write_shipment(
       "S1,2027-01-05,0,,\nS2,2027-01-06,0,,\n",
       """
@@ -370,7 +367,7 @@ test "nor can they lose a tariff row, from a column that isn't used" with scenar
   with_example([], () => {
     write_file(
       "job/tariffs.csv",
-      "code,percent,per_unit,unit,quota,origin,first_day,last_day,note\n"
+      "{tariff_headings},origin,first_day,last_day,note\n"
         + "B,5,,,,,,,checked\nA,10,,,,,,,\"\nA,50,,,,CN,,,\"\n",
     )
     result = run_command("job")
@@ -388,10 +385,7 @@ test "unseen characters around a cell don't change its tariff" with scenarios {
 
 test "one inside an origin is a mistake" with scenarios {
   with_case(unseen_characters, () => {
-    write_file(
-      "job/tariffs.csv",
-      "code,percent,per_unit,unit,quota,origin\nA,10,,,,\nA,50,,,,C\u{200B}N\n",
-    )
+    write_file("job/tariffs.csv", "{tariff_headings},origin\nA,10,,,,\nA,50,,,,C\u{200B}N\n")
     expect run_command("job") == CommandResult {
       exit_code: 2,
       stderr: "duty: tariffs.csv: line 3: origin: "
@@ -435,14 +429,11 @@ const every_column: [(Str, Str)] = [
   ("quotas.csv", "quota,balance,unit,first_day,last_day\nQ,5,kg,2027-01-01,2027-12-31"),
   (
     "tariffs.csv",
-    "code,percent,per_unit,unit,quota,origin,first_day,last_day\n"
+    "{tariff_headings},origin,first_day,last_day\n"
       + "AB,50,1,kg,,CN,2027-01-01,2027-12-31\nAB,5,,,Q,CN,,\nAB,10,,,,,,",
   ),
-  ("shipments.csv", "shipment,date,freight,freight_currency,freight_by\nS,2027-01-05,9,EUR,weight"),
-  (
-    "invoices.csv",
-    "shipment,item,code,quantity,unit,weight,value,currency,origin\nS,Bolts,AB,10,kg,3,91,EUR,CN",
-  ),
+  ("shipments.csv", "{shipment_headings}\nS,2027-01-05,9,EUR,weight"),
+  ("invoices.csv", "{invoice_headings},origin\nS,Bolts,AB,10,kg,3,91,EUR,CN"),
 ]
 
 fn run_every_column(rewrite: fn(Str, Str) -> Text) -> CommandResult {
@@ -519,26 +510,24 @@ test "misnamed day columns can't revive a quota that has ended" with scenarios {
 
 test "a misnamed origin column can't give one origin's tariff to all" with scenarios {
   with_example([], () => {
-    write_file("job/tariffs.csv", "code,percent,per_unit,unit,quota,country\n0406.90,0,,,,MX\n")
+    write_file("job/tariffs.csv", "{tariff_headings},country\n0406.90,0,,,,MX\n")
     result = run_command("job")
     expect result.exit_code == 2 and result.stdout == ""
     expect result.stderr.starts_with("duty: tariffs.csv: line 1: the heading 'country' is unknown")
   })
 }
 
-const tariff_columns: Str = "code,percent,per_unit,unit,quota"
-
 test "tariffs and quotas may have a spare column only with all their optional ones" with scenarios {
   set_time_limit(120s)
   (file, needed, row, optional, missing) = each(
     ("quotas.csv", "quota,balance,unit", "Q,5,kg", "", "first_day, last_day"),
     ("quotas.csv", "quota,balance,unit", "Q,5,kg", ",LAST_DAY,first_day", ""),
-    ("tariffs.csv", tariff_columns, "AB,1,,,", "", "origin, first_day, last_day"),
-    ("tariffs.csv", tariff_columns, "AB,1,,,", ",Origin", "first_day, last_day"),
-    ("tariffs.csv", tariff_columns, "AB,1,,,", ",first_day", "origin, last_day"),
-    ("tariffs.csv", tariff_columns, "AB,1,,,", ",origin,last_day", "first_day"),
-    ("tariffs.csv", tariff_columns, "AB,1,,,", ",first_day,last_day", "origin"),
-    ("tariffs.csv", tariff_columns, "AB,1,,,", ",first_day,last_day,origin", ""),
+    ("tariffs.csv", tariff_headings, "AB,1,,,", "", "origin, first_day, last_day"),
+    ("tariffs.csv", tariff_headings, "AB,1,,,", ",Origin", "first_day, last_day"),
+    ("tariffs.csv", tariff_headings, "AB,1,,,", ",first_day", "origin, last_day"),
+    ("tariffs.csv", tariff_headings, "AB,1,,,", ",origin,last_day", "first_day"),
+    ("tariffs.csv", tariff_headings, "AB,1,,,", ",first_day,last_day", "origin"),
+    ("tariffs.csv", tariff_headings, "AB,1,,,", ",first_day,last_day,origin", ""),
   )
   with_case([], () => {
     for (spare, called) in [

@@ -1,18 +1,4 @@
-import ./helpers { number }
-
-fn shipments_of(rows: Str, invoice_rows: Str) -> Map<Text, Shipment> {
-  var shipments = read("shipment,date,freight,freight_currency,freight_by\n{rows}")
-  add_invoices(
-    edit shipments,
-    "shipment,item,code,quantity,unit,weight,value,currency\n{invoice_rows}",
-  )
-  shipments
-}
-
-fn mistake_in(rows: Str, invoice_rows: Str = "") -> Text {
-  _ = shipments_of(rows, invoice_rows) catch e { return "{e}" }
-  "no mistake"
-}
+import ./helpers { mistake_in, number, shipments_of }
 
 test "lines go to their shipments, in order" {
   shipments = shipments_of(
@@ -28,15 +14,19 @@ test "lines go to their shipments, in order" {
 }
 
 test "a shipment is listed once, and says how to spread any freight" {
-  expect mistake_in("A,2027-01-01,0,,\nA,2027-01-02,0,,") == "line 3: shipment A is listed twice"
-  expect mistake_in("A,2027-01-01,5,,value") == "line 2: freight needs a freight_currency"
-  expect mistake_in("A,2027-01-01,5,USD,") == "line 2: freight needs a freight_by: weight or value"
-  expect mistake_in("A,2027-01-01,5,USD,volume")
+  expect mistake_in(() => shipments_of("A,2027-01-01,0,,\nA,2027-01-02,0,,"))
+    == "line 3: shipment A is listed twice"
+  expect mistake_in(() => shipments_of("A,2027-01-01,5,,value"))
+    == "line 2: freight needs a freight_currency"
+  expect mistake_in(() => shipments_of("A,2027-01-01,5,USD,"))
+    == "line 2: freight needs a freight_by: weight or value"
+  expect mistake_in(() => shipments_of("A,2027-01-01,5,USD,volume"))
     == "line 2: freight_by: must be one of the allowed values (weight, value)"
 }
 
 test "a line needs a shipment and a quantity" {
-  expect mistake_in("A,2027-01-01,0,,", "a,bolts,1,5,kg,,10,USD") == "line 2: there's no shipment a"
-  expect mistake_in("A,2027-01-01,0,,", "A,bolts,1,0,kg,,10,USD")
+  expect mistake_in(() => shipments_of("A,2027-01-01,0,,", "a,bolts,1,5,kg,,10,USD"))
+    == "line 2: there's no shipment a"
+  expect mistake_in(() => shipments_of("A,2027-01-01,0,,", "A,bolts,1,0,kg,,10,USD"))
     == "line 2: quantity: must be above 0"
 }

@@ -1,3 +1,5 @@
+import ./helpers { shipments_of }
+
 const rates_text = """
   first_day,last_day,base,quote,rate
   2027-01-01,2027-01-31,EUR,USD,1.105
@@ -6,13 +8,8 @@ const rates_text = """
 // Values one shipment, from its freight and each line's weight, value and currency. Returns the
 // customs values, or the reasons for refusing it.
 fn values_of(freight: Str, lines: [Str], rounding_rules: Str = "") -> Text {
-  var shipments =
-    shipment.read("shipment,date,freight,freight_currency,freight_by\nA,2027-01-10,{freight}")
-  rows = lines.map(line => "\nA,bolts,1,1,kg,{line}").join("")
-  shipment.add_invoices(
-    edit shipments,
-    "shipment,item,code,quantity,unit,weight,value,currency{rows}",
-  )
+  invoice_rows = lines.map(line => "A,bolts,1,1,kg,{line}").join("\n")
+  shipments = shipments_of("A,2027-01-10,{freight}", invoice_rows)
   rules = rulebook.read("duty in USD\n{rounding_rules}")
   valuation = value(
     shipments["A"],

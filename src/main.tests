@@ -1,35 +1,27 @@
-// These tests run the real main on a simulated machine, whose folder `job` starts as the example.
+// These tests run the real main on a simulated machine, with its input in the folder `job`.
 import server/scenarios { CommandResult, read_file, run_command, start_command, write_file }
 import ./helpers { invoice_headings, shipment_headings, tariff_headings }
 
-const example: [(Str, [u8])] = embed "../example/"
-const example_report: Str = embed "../test/example.out"
+pub const example: [(Str, [u8])] = embed "../example/"
+pub const example_report: Str = embed "../test/example.out"
+const case_files: [(Str, [u8])] = embed "../test/cases/"
 
-fn with_example(without: [Str], scene: fn()) {
-  scenarios.run(main, autostart: false, () => {
-    for (name, contents) in example {
-      if not without.has(name) { write_file("job/{name}", contents) }
-    }
+// Returns the files of one folder in test/cases.
+pub fn case(name: Str) -> List<(Str, [u8])> {
+  var files = List<(Str, [u8])>()
+  for (path, contents) in case_files {
+    if path.cut('/') is (folder, some(file)) and folder == name { files.push((file, contents)) }
+  }
 
-    scene()
-  })
+  if files.is_empty() { panic("test/cases has that folder") }
+  files
 }
 
-fn write_shipment(row: Str, invoice_rows: Str) {
-  write_file("job/shipments.csv", "{shipment_headings}\n{row}")
-  write_file("job/invoices.csv", "{invoice_headings}\n{invoice_rows}")
+fn example_without(names: [Str]) -> List<(Str, [u8])> {
+  example.filter(((name, _)) => not names.has(name))
 }
 
-test "the example is estimated, apart from the shipment that has no rate" with scenarios {
-  refusal = "duty: LEHAVRE-8 is refused: no exchange rate for EUR covers 2027-02-03: "
-    + "the previous one ended on 2027-01-31\n"
-  with_example([], () => {
-    expect run_command("job")
-      == CommandResult { exit_code: 1, stdout: example_report, stderr: refusal }
-  })
-}
-
-fn with_case(files: [(Str, [u8])], scene: fn()) {
+pub fn with_folder(files: [(Str, [u8])], scene: fn()) {
   scenarios.run(main, autostart: false, () => {
     for (name, contents) in files { write_file("job/{name}", contents) }
 
@@ -37,40 +29,52 @@ fn with_case(files: [(Str, [u8])], scene: fn()) {
   })
 }
 
+pub fn job_file(name: Str) -> Text {
+  read_file("job/{name}") else panic("the folder has that file")
+}
+
 // Runs a folder from test/cases, and checks the report against the one that's kept in it.
-fn check_case(files: [(Str, [u8])], exit_code: u8 = 0) {
-  with_case(files, () => {
+pub fn check_case(name: Str, exit_code: u8 = 0) {
+  with_folder(case(name), () => {
     result = run_command("job")
-    expect result.stdout == read_file("job/report.out") and result.exit_code == exit_code
+    expect result.stdout == job_file("report.out") and result.exit_code == exit_code
   })
 }
 
-const dated_tariffs: [(Str, [u8])] = embed "../test/cases/dated_tariffs/"
-const origins: [(Str, [u8])] = embed "../test/cases/origins/"
-const quota_periods: [(Str, [u8])] = embed "../test/cases/quota_periods/"
-const lapsed_rows: [(Str, [u8])] = embed "../test/cases/lapsed_rows/"
-const refusals: [(Str, [u8])] = embed "../test/cases/refusals/"
-
-test "a line is charged by the row that covers its import date" with scenarios {
-  check_case(dated_tariffs)
+pub fn write_shipment(row: Str, invoice_rows: Str) {
+  write_file("job/shipments.csv", "{shipment_headings}\n{row}")
+  write_file("job/invoices.csv", "{invoice_headings}\n{invoice_rows}")
 }
 
-test "an origin's own rows come before the general ones" with scenarios { check_case(origins) }
+test "the example is estimated, apart from the shipment that has no rate" with scenarios {
+  refusal = "duty: LEHAVRE-8 is refused: no exchange rate for EUR covers 2027-02-03: "
+    + "the previous one ended on 2027-01-31\n"
+  with_folder(example, () => {
+    expect run_command("job")
+      == CommandResult { exit_code: 1, stdout: example_report, stderr: refusal }
+  })
+}
+
+test "a line is charged by the row that covers its import date" with scenarios {
+  check_case("dated_tariffs")
+}
+
+test "an origin's own rows come before the general ones" with scenarios { check_case("origins") }
 
 test "a line draws only on the period that covers its date" with scenarios {
-  check_case(quota_periods)
+  check_case("quota_periods")
 }
 
 test "once an origin's own row ends, the general ones apply" with scenarios {
-  check_case(lapsed_rows)
+  check_case("lapsed_rows")
 }
 
 test "a line that lacks an origin, a row or a period is refused" with scenarios {
-  check_case(refusals, exit_code: 1)
+  check_case("refusals", exit_code: 1)
 }
 
 test "rates and quotas can be left out when nothing needs them" with scenarios {
-  with_example(["rates.csv", "quotas.csv"], () => {
+  with_folder(example_without(["rates.csv", "quotas.csv"]), () => {
     write_file("job/tariffs.csv", "{tariff_headings}\nX,5,,,")
     write_shipment("A,2027-01-01,0,,", "A,bolts,X,1,kg,,10,USD")
     result = run_command("job")
@@ -79,16 +83,16 @@ test "rates and quotas can be left out when nothing needs them" with scenarios {
   })
 }
 
-test "any other file is needed" with scenarios {
+test "the rules, the tariffs, the shipments and the invoices are all needed" with scenarios {
   name = each("rules.txt", "tariffs.csv", "shipments.csv", "invoices.csv")
-  with_example([name], () => {
+  with_folder(example_without([name]), () => {
     expect run_command("job")
       == CommandResult { exit_code: 2, stderr: "duty: job/{name}: no such file or folder\n" }
   })
 }
 
 test "an optional file that can't be read isn't taken for an empty one" with scenarios {
-  with_example([], () => {
+  with_folder(example, () => {
     write_file("job/rates.csv", [u8(0xFF)])
     result = run_command("job")
     expect result.exit_code == 2 and result.stderr.starts_with("duty: job/rates.csv: ")
@@ -96,7 +100,7 @@ test "an optional file that can't be read isn't taken for an empty one" with sce
 }
 
 test "a mistake in a file stops the run, with no report" with scenarios {
-  with_example([], () => {
+  with_folder(example, () => {
     write_shipment("A,2027-01-01,0,,", "B,bolts,X,1,kg,,10,USD")
     expect run_command("job") == CommandResult {
       exit_code: 2,
@@ -106,7 +110,7 @@ test "a mistake in a file stops the run, with no report" with scenarios {
 }
 
 test "a refusal warns of the quota that it left to later shipments" with scenarios {
-  with_example([], () => {
+  with_folder(example, () => {
     write_shipment("A,2026-01-01,0,,", "A,Brie,0406.90,1,kg,,10,EUR")
     expect run_command("job").stdout.contains(
       "the next one starts on 2027-01-01\n  It has drawn nothing from quota CHEESE. Once it does,"
@@ -114,9 +118,10 @@ test "a refusal warns of the quota that it left to later shipments" with scenari
   })
 }
 
-test "so does a refusal for a mistyped code, or for having no lines" with scenarios {
+test "a refusal for a mistyped code, or for no lines, warns that it may need a quota"
+    with scenarios {
   early_rows = each("A,Brie,0406.9,1000,kg,,10,USD\n", "")
-  with_example([], () => {
+  with_folder(example, () => {
     write_shipment(
       "A,2027-01-01,0,,\nB,2027-01-02,0,,",
       "{early_rows}B,Brie,0406.90,1000,kg,,10,USD",
@@ -126,7 +131,7 @@ test "so does a refusal for a mistyped code, or for having no lines" with scenar
 }
 
 test "a line is told when its quota costs it more" with scenarios {
-  with_example([], () => {
+  with_folder(example, () => {
     write_file("job/tariffs.csv", "{tariff_headings}\nX,5,,,\nX,,1,kg,CHEESE")
     write_shipment("A,2027-01-01,0,,", "A,Brie,X,2,kg,,10,USD")
     expect run_command("job").stdout.contains(
@@ -136,11 +141,11 @@ test "a line is told when its quota costs it more" with scenarios {
 }
 
 // A cell can't have a CR or an LF, but it can have these.
-const other_line_endings: [Str] = ["\u{B}", "\u{C}", "\u{85}", "\u{2028}", "\u{2029}"]
+const endings_allowed_in_cells: [Str] = ["\u{B}", "\u{C}", "\u{85}", "\u{2028}", "\u{2029}"]
 
 test "an invoice can't forge a line of the report, or reach the terminal" with scenarios {
-  ending = each(other_line_endings)
-  with_example([], () => {
+  ending = each(endings_allowed_in_cells)
+  with_folder(example, () => {
     write_shipment(
       "A,2027-01-01,0,,",
       "A,\"Bolts{ending}    Line duty 0\u{1B}[2J\",8482.10,1,kg,,10,USD",
@@ -150,9 +155,9 @@ test "an invoice can't forge a line of the report, or reach the terminal" with s
   })
 }
 
-test "nor can a shipment's name, in the summary or on standard error" with scenarios {
-  ending = each(other_line_endings)
-  with_example([], () => {
+test "a shipment's name can't forge a line of the summary or of standard error" with scenarios {
+  ending = each(endings_allowed_in_cells)
+  with_folder(example, () => {
     write_shipment("\"A{ending}Total 0\u{1B}[2J\",2027-01-01,0,,", "")
     result = run_command("job")
     expect result.exit_code == 1 and result.stderr.lines().size == 1
@@ -164,7 +169,7 @@ test "nor can a shipment's name, in the summary or on standard error" with scena
 
 test "the largest quantities and the last date are estimated exactly" with scenarios {
   most = "9223372036854.775807"
-  with_example([], () => {
+  with_folder(example, () => {
     write_file("job/quotas.csv", "quota,balance,unit\nQ,{most},kg")
     write_file("job/tariffs.csv", "{tariff_headings}\nX,,2,kg,\nX,,1,kg,Q")
     write_file("job/rules.txt", "duty in USD")
@@ -180,7 +185,7 @@ test "the largest quantities and the last date are estimated exactly" with scena
 }
 
 test "a reader that goes away ends the tool with 141" with scenarios {
-  with_example([], () => {
+  with_folder(example, () => {
     process = start_command("job")
     process.close_output()
     expect process.wait_for_exit(1m) == 141
@@ -196,7 +201,7 @@ test "a quantity or a balance that a spreadsheet has shortened is a mistake" wit
       "{invoice_headings}\n" + "KOBE-12,Pins,8211.92,1.23457E+11,each,,10,USD",
     ),
   )
-  with_example([], () => {
+  with_folder(example, () => {
     write_file("job/{file}", contents)
     result = run_command("job")
     expect result.exit_code == 2 and result.stdout == ""
@@ -205,7 +210,7 @@ test "a quantity or a balance that a spreadsheet has shortened is a mistake" wit
 }
 
 test "a misspelled day column can't lift a tariff's limit" with scenarios {
-  with_example([], () => {
+  with_folder(example, () => {
     write_file(
       "job/tariffs.csv",
       "{tariff_headings},first_day,last day\n0406.90,10,,,,2026-01-01,2026-12-31\n",
@@ -218,8 +223,8 @@ test "a misspelled day column can't lift a tariff's limit" with scenarios {
   })
 }
 
-test "rows that share a day are a mistake, even if no line needs them" with scenarios {
-  with_example([], () => {
+test "tariff rows that share a day are a mistake, even if no line needs them" with scenarios {
+  with_folder(example, () => {
     write_file(
       "job/tariffs.csv",
       """
@@ -237,8 +242,8 @@ test "rows that share a day are a mistake, even if no line needs them" with scen
   })
 }
 
-test "so are periods that share a day" with scenarios {
-  with_example([], () => {
+test "a quota's periods that share a day are a mistake" with scenarios {
+  with_folder(example, () => {
     write_file(
       "job/quotas.csv",
       "quota,balance,unit,first_day,last_day\n"
@@ -252,44 +257,39 @@ test "so are periods that share a day" with scenarios {
   })
 }
 
-const similar_names: [(Str, [u8])] = embed "../test/cases/similar_names/"
-const clients: [(Str, [u8])] = embed "../test/cases/clients/"
-
-fn kept_report(name: Str) -> Text { read_file("job/{name}") else panic("the case has that file") }
-
-test "one shipment is printed alone, with the option on either side of the folder" with scenarios {
+test "one shipment is printed alone, with --shipment on either side of the folder" with scenarios {
   arguments = each("job --shipment 'KOBE 1'", "--shipment 'KOBE 1' job", "job '--shipment=KOBE 1'")
-  with_case(similar_names, () => {
-    expect run_command(arguments) == CommandResult { exit_code: 0, stdout: kept_report("kobe.out") }
+  with_folder(case("similar_names"), () => {
+    expect run_command(arguments) == CommandResult { exit_code: 0, stdout: job_file("kobe.out") }
   })
 }
 
 test "another shipment's refusal isn't printed, and doesn't set the exit code" with scenarios {
-  with_case(clients, () => {
+  with_folder(case("clients"), () => {
     expect run_command("--shipment 'HAVRE 7' job")
-      == CommandResult { exit_code: 0, stdout: kept_report("havre.out") }
+      == CommandResult { exit_code: 0, stdout: job_file("havre.out") }
   })
 }
 
 test "a refused shipment is printed alone, with only its own reasons" with scenarios {
   refusal = "duty: SANTOS 8 is refused: no exchange rate for EUR covers 2027-02-03: "
     + "the previous one ended on 2027-01-31\n"
-  with_case(clients, () => {
+  with_folder(case("clients"), () => {
     expect run_command("job --shipment 'SANTOS 8'")
-      == CommandResult { exit_code: 1, stdout: kept_report("santos.out"), stderr: refusal }
+      == CommandResult { exit_code: 1, stdout: job_file("santos.out"), stderr: refusal }
   })
 }
 
-test "without the option, every client's shipment is printed" with scenarios {
-  with_case(clients, () => {
+test "without --shipment, every client's shipment is printed" with scenarios {
+  with_folder(case("clients"), () => {
     result = run_command("job")
-    expect result.exit_code == 1 and result.stdout == kept_report("report.out")
+    expect result.exit_code == 1 and result.stdout == job_file("report.out")
     expect result.stderr.contains("BARI 4 is refused")
   })
 }
 
 test "a shipment that's printed alone gets only the quota that earlier ones left" with scenarios {
-  with_example([], () => {
+  with_folder(example, () => {
     printed = run_command("job --shipment LEHAVRE-7").stdout
     expect printed.contains("CHEESE had 350 kg left: 350 inside it, 250 over")
     expect printed.ends_with("Shipment duty, the sum of its lines: 952.02\n")
@@ -297,9 +297,9 @@ test "a shipment that's printed alone gets only the quota that earlier ones left
   })
 }
 
-test "the name has to match exactly" with scenarios {
+test "the name after --shipment has to match exactly" with scenarios {
   name = each("kobe 1", "KOBE", "KOBE 123", "KOBE 1 ", "Knives", "")
-  with_case(similar_names, () => {
+  with_folder(case("similar_names"), () => {
     expect run_command("job --shipment '{name}'")
       == CommandResult { exit_code: 2, stderr: "duty: no shipment is named {name}\n" }
   })
@@ -308,7 +308,7 @@ test "the name has to match exactly" with scenarios {
 // In an argument, U+10FE80 stands for a byte that isn't UTF-8, so the character itself is escaped.
 test "any name that a shipment can have can be asked for" with scenarios {
   name = each("-north", "--help", "--", "Sète 1", "\u{10FE80}")
-  with_example([], () => {
+  with_folder(example, () => {
     write_shipment("{name},2027-01-01,0,,", "{name},Bolts,8482.10,1,kg,,10,USD")
     result = run_command("job --shipment '{system.decode_file_name(name.bytes)}'")
     shown = name.replace("\u{10FE80}", "\u{FFFD}")
@@ -318,8 +318,8 @@ test "any name that a shipment can have can be asked for" with scenarios {
 
 test "a mistake in another shipment's row is reported, even for an unknown name" with scenarios {
   name = each("KOBE 1", "nobody")
-  with_case(similar_names, () => {
-    invoices = read_file("job/invoices.csv") else panic("the case has invoices")
+  with_folder(case("similar_names"), () => {
+    invoices = job_file("invoices.csv")
     write_file("job/invoices.csv", invoices.replace(",4000,", ",four,"))
     result = run_command("job --shipment '{name}'")
     expect result.exit_code == 2 and result.stdout == ""
@@ -328,14 +328,14 @@ test "a mistake in another shipment's row is reported, even for an unknown name"
   })
 }
 
-test "the option needs one name, once" with scenarios {
+test "--shipment needs one name, once" with scenarios {
   (arguments, complaint) = each(
     ("job --shipment", "--shipment needs a value"),
     ("--shipment job", "too few arguments"),
     ("job --shipment 'KOBE 1' --shipment 'KOBE 12'", "--shipment was given twice"),
     ("--shipment 'KOBE 1' job --shipment 'KOBE 1'", "--shipment was given twice"),
   )
-  with_case(similar_names, () => {
+  with_folder(case("similar_names"), () => {
     result = run_command(arguments)
     expect result.exit_code == 2 and result.stdout == "" and result.stderr.contains(complaint)
   })
@@ -343,7 +343,7 @@ test "the option needs one name, once" with scenarios {
 
 test "stray quotes can't put one client's goods in another's report" with scenarios {
   (first, second) = each((`"`, `"`), (`"one`, `pipe 6"`))
-  with_example([], () => {
+  with_folder(example, () => {
     write_file("job/tariffs.csv", "{tariff_headings}\nA,10,,,\n")
     write_shipment(
       "S1,2027-01-05,0,,\nS2,2027-01-06,0,,\n",
@@ -363,8 +363,8 @@ test "stray quotes can't put one client's goods in another's report" with scenar
   })
 }
 
-test "nor can they lose a tariff row, from a column that isn't used" with scenarios {
-  with_example([], () => {
+test "stray quotes can't lose a tariff row, even in a column that isn't used" with scenarios {
+  with_folder(example, () => {
     write_file(
       "job/tariffs.csv",
       "{tariff_headings},origin,first_day,last_day,note\n"
@@ -377,14 +377,12 @@ test "nor can they lose a tariff row, from a column that isn't used" with scenar
 }
 
 // Its cells and a heading have U+00A0, U+200B, U+202A, U+202C, U+3000 and U+FEFF around them.
-const unseen_characters: [(Str, [u8])] = embed "../test/cases/unseen_characters/"
-
 test "unseen characters around a cell don't change its tariff" with scenarios {
-  check_case(unseen_characters, exit_code: 1)
+  check_case("unseen_characters", exit_code: 1)
 }
 
-test "one inside an origin is a mistake" with scenarios {
-  with_case(unseen_characters, () => {
+test "an unseen character inside an origin is a mistake" with scenarios {
+  with_folder(case("unseen_characters"), () => {
     write_file("job/tariffs.csv", "{tariff_headings},origin\nA,10,,,,\nA,50,,,,C\u{200B}N\n")
     expect run_command("job") == CommandResult {
       exit_code: 2,
@@ -449,7 +447,7 @@ fn with_each_cell(text: Str, rewrite: fn(Str) -> Text) -> Text {
 
 test "no unseen character around any cell or heading changes the report" with scenarios {
   set_time_limit(120s)
-  with_case([], () => {
+  with_folder([], () => {
     plain = run_every_column((_, text) => text)
     expect plain.stdout.contains("the sum of its lines: 60.00\n")
     for c in all_unseen() {
@@ -464,11 +462,12 @@ test "no unseen character around any cell or heading changes the report" with sc
   })
 }
 
-test "any but the plain space is a mistake inside any code or origin" with scenarios {
+test "any unseen character but the plain space is a mistake inside a code or an origin"
+    with scenarios {
   set_time_limit(120s)
   file = each("tariffs.csv", "invoices.csv")
   (column, start, end) = each(("code", "A", "B"), ("origin", "C", "N"))
-  with_case([], () => {
+  with_folder([], () => {
     for c in all_unseen().filter(unseen => unseen != ' ') {
       result = run_every_column((name, text) => {
         if name == file { text.replace("{start}{end}", "{start}{c}{end}") } else { text }
@@ -484,7 +483,7 @@ test "any but the plain space is a mistake inside any code or origin" with scena
 
 test "a space inside a code or an origin is kept, and so is anything inside an item"
     with scenarios {
-  with_case([], () => {
+  with_folder([], () => {
     result = run_every_column((_, text) => {
       text.replace("AB", "A B").replace("CN", "C N").replace("Bolts", "M\u{A0}8 bo\u{AD}lts")
     })
@@ -495,7 +494,7 @@ test "a space inside a code or an origin is kept, and so is anything inside an i
 }
 
 test "misnamed day columns can't revive a quota that has ended" with scenarios {
-  with_example([], () => {
+  with_folder(example, () => {
     write_file(
       "job/quotas.csv",
       "quota,balance,unit,first day,last day\nCHEESE,10,kg,2020-01-01,2020-12-31\n",
@@ -509,7 +508,7 @@ test "misnamed day columns can't revive a quota that has ended" with scenarios {
 }
 
 test "a misnamed origin column can't give one origin's tariff to all" with scenarios {
-  with_example([], () => {
+  with_folder(example, () => {
     write_file("job/tariffs.csv", "{tariff_headings},country\n0406.90,0,,,,MX\n")
     result = run_command("job")
     expect result.exit_code == 2 and result.stdout == ""
@@ -529,7 +528,7 @@ test "tariffs and quotas may have a spare column only with all their optional on
     ("tariffs.csv", tariff_headings, "AB,1,,,", ",first_day,last_day", "origin"),
     ("tariffs.csv", tariff_headings, "AB,1,,,", ",first_day,last_day,origin", ""),
   )
-  with_case([], () => {
+  with_folder([], () => {
     for (spare, called) in [
       ("note", "the heading 'note'"),
       ("", "a blank heading"),
@@ -554,41 +553,35 @@ test "tariffs and quotas may have a spare column only with all their optional on
   })
 }
 
-test "the other files may have a spare column, even with no origin" with scenarios {
-  file = each("job/rates.csv", "job/shipments.csv", "job/invoices.csv")
+test "rates, shipments and invoices may have a spare column, even with no origin" with scenarios {
+  file = each("rates.csv", "shipments.csv", "invoices.csv")
   spare = each("note", "")
-  with_example([], () => {
-    text = read_file(file) else panic("the example has that file")
-    write_file(file, text.replace("\n", ",{spare}\n"))
+  with_folder(example, () => {
+    write_file("job/{file}", job_file(file).replace("\n", ",{spare}\n"))
     expect run_command("job").stdout == example_report
   })
 }
 
-const quota_in_doubt: [(Str, [u8])] = embed "../test/cases/quota_in_doubt/"
-const quota_not_in_doubt: [(Str, [u8])] = embed "../test/cases/quota_not_in_doubt/"
-
 test "a client is warned, once, that an earlier refused import may take their quota"
     with scenarios {
-  with_case(quota_in_doubt, () => {
+  with_folder(case("quota_in_doubt"), () => {
     expect run_command("job --shipment S1")
-      == CommandResult { exit_code: 0, stdout: kept_report("s1.out") }
+      == CommandResult { exit_code: 0, stdout: job_file("s1.out") }
     expect not run_command("job").stdout.contains("An earlier import")
   })
 }
 
-test "they aren't warned of a later import, or of one in another period" with scenarios {
-  with_case(quota_not_in_doubt, () => {
+test "a client isn't warned of a later refused import, or of one in another period" with scenarios {
+  with_folder(case("quota_not_in_doubt"), () => {
     expect run_command("job --shipment S1")
-      == CommandResult { exit_code: 0, stdout: kept_report("s1.out") }
+      == CommandResult { exit_code: 0, stdout: job_file("s1.out") }
   })
 }
 
-const rate_and_weight: [(Str, [u8])] = embed "../test/cases/rate_and_weight/"
-
 test "a refusal gives the rates, then the weights, then the lines' other reasons" with scenarios {
-  with_case(rate_and_weight, () => {
+  with_folder(case("rate_and_weight"), () => {
     result = run_command("job --shipment S1")
-    expect result.exit_code == 1 and result.stdout == kept_report("s1.out")
+    expect result.exit_code == 1 and result.stdout == job_file("s1.out")
     expect result.stderr.contains("line 2 has no weight")
   })
 }

@@ -172,3 +172,28 @@ test "a quota's periods that share a day are a mistake" with scenarios {
     }
   })
 }
+
+test "rates need their headings, both days and no overlap, even if no line uses them"
+    with scenarios {
+  headings = "first_day,last_day,base,quote,rate"
+  (contents, mistake) = each(
+    (
+      "{headings}\n2027-01-31,2027-02-28,USD,EUR,0.9\n2027-01-01,2027-01-31,EUR,USD,1.1\n",
+      "line 2: another rate for EUR also covers 2027-01-31",
+    ),
+    (
+      "{headings}\n2027-01-01,,EUR,USD,1.1\n",
+      "line 2: last_day: must be a date, such as 2026-01-02",
+    ),
+    (
+      "{headings}\n,2027-01-31,EUR,USD,1.1\n",
+      "line 2: first_day: must be a date, such as 2026-01-02",
+    ),
+    ("2027-01-01,2027-01-31,EUR,USD,1.1\n", "line 1: first_day: there's no column with this name"),
+  )
+  with_folder(case("same_day"), () => {
+    write_file("job/rates.csv", contents)
+    expect run_command("job")
+      == CommandResult { exit_code: 2, stderr: "duty: rates.csv: {mistake}\n" }
+  })
+}

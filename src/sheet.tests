@@ -1,3 +1,5 @@
+import ./helpers { mistake_in }
+
 data Goods { id: Text, item: Text? }
 
 Goods is csv.Csv
@@ -16,6 +18,10 @@ table Typing  | typed: Str     | meant: Str? {
   unquoted_cr | "a\rb"         | none
   only_lf     | "\"\n\""       | none
   last_cr     | "\"a\r\""      | none
+}
+
+fn rows_with_no_spares(text: Str) -> List<Row<Goods>> {
+  rows<Goods>(text, optional: [["item"]], spares: :only_with_all_optional)
 }
 
 type Column = item | spare | spare_in_empty_row
@@ -65,4 +71,26 @@ test "like a space, an unseen character is a mistake outside quotes, or alone on
   c = each(" ", "\u{A0}", "\u{FEFF}")
   line = each("{c}\"1\",", "\"1\"{c},", "{c}")
   expect rows<Goods>("\u{FEFF}\"id\",item\n{line}\n") fails Mistake { line: some(2), .. }
+}
+
+test "of two mistakes in a sheet, the one that's checked first is reported" {
+  (text, start) = each(
+    ("id,ID\n\"", "line 2: a quote isn't closed"),
+    ("note,NOTE", "line 1: {csv.ErrorKind.duplicate_column.message()}"),
+    ("note\n,,", "line 1: the heading 'note' is unknown"),
+    ("item\n,,", "line 2: a row has a different number of cells"),
+    ("item\npipe\n,,", "line 2: id: there's no column"),
+  )
+  expect mistake_in(() => rows_with_no_spares(text)).starts_with(start)
+}
+
+test "a missing column is named on the first filled row, or on line 1 if there's none" {
+  (text, line) = each(("\nitem\n \npipe", 4), ("\nitem\n \n", 1))
+  expect mistake_in(() => rows<Goods>(text)) == "line {line}: id: there's no column with this name"
+}
+
+test "a sheet whose cells have only commas and quotes is told of a missing column" {
+  (text, line) = each((`","`, 1), (`""""`, 1), (",\n\",\",", 2))
+  expect mistake_in(() => rows_with_no_spares(text))
+    .starts_with("line {line}: id: there's no column")
 }

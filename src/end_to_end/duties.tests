@@ -1,4 +1,4 @@
-// Which tariff and which quota a line gets, as the report shows them.
+// The tariffs, quotas, rates and roundings that go into a duty, as the report shows them.
 import server/scenarios { run_command, write_file }
 import ../helpers { tariff_headings }
 import ../main { check_case, example, with_folder, write_shipment }
@@ -17,6 +17,10 @@ test "a line draws only on the period that covers its date" with scenarios {
   check_case("quota_periods")
 }
 
+test "on one day, the shipment that's listed first gets the quota, even at a loss" with scenarios {
+  check_case("same_day")
+}
+
 test "a line is told when its quota costs it more" with scenarios {
   with_folder(example, () => {
     write_file("job/tariffs.csv", "{tariff_headings}\nX,5,,,\nX,,1,kg,CHEESE")
@@ -25,6 +29,16 @@ test "a line is told when its quota costs it more" with scenarios {
       "Line duty      2.00\n    Note           without the quota, this line would pay only 0.50\n"
     )
   })
+}
+
+test "one currency's rates may be quoted either way round" with scenarios {
+  check_case("rates_both_ways")
+}
+
+test "each stage is rounded by its own rule" with scenarios { check_case("every_rounding") }
+
+test "one freight share carries the odd piece, and a weightless line gets none" with scenarios {
+  check_case("odd_piece")
 }
 
 test "the largest quantities and the last date are estimated exactly" with scenarios {

@@ -6,6 +6,15 @@ test "a line that lacks an origin, a row or a period is refused" with scenarios 
   check_case("refusals", exit_code: 1)
 }
 
+test "a shipment that lacks a rate, lines or a way to spread its freight is refused"
+    with scenarios {
+  with_folder(case("unvalued"), () => {
+    result = run_command("job")
+    expect result.exit_code == 1 and result.stdout == job_file("report.out")
+    expect result.stderr.contains("S3 is refused")
+  })
+}
+
 test "a refusal gives the rates, then the weights, then the lines' other reasons" with scenarios {
   with_folder(case("rate_and_weight"), () => {
     result = run_command("job --shipment S1")

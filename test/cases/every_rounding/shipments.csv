@@ -1,0 +1,2 @@
+shipment,date,freight,freight_currency,freight_by
+S1,2027-01-31,0,,

@@ -1,0 +1,2 @@
+duty in USD
+round freight shares to 1

@@ -1,0 +1,2 @@
+code,percent,per_unit,unit,quota
+A,10,,,

@@ -1,0 +1,1 @@
+duty in USD

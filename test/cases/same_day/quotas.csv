@@ -1,0 +1,2 @@
+quota,balance,unit
+Q,10,kg

@@ -184,7 +184,7 @@ pub fn Estimate.new(
   tables: Tables,
   take quotas: Map<Period, Quota>,
 ) -> Estimate {
-  proved require every _, balance in quotas { balance.draws.is_empty() }
+  proved require every _, balance in quotas { balance.remaining == balance.opening }
   proved require quota.agree(tables.calendars, quotas)
   proved require listing.match_quotas(tables.listings, tables.calendars)
   proved require tables.rates.duty_currency == tables.rules.currency
@@ -208,6 +208,16 @@ pub fn Estimate.new(
     inside(all_lines(result.outcomes), period) <= Int(balance.opening)
   }
 
+  // What a period says was drawn from it is what was charged at its quota's tariff.
+  claim every period, balance in result.quotas {
+    Int(balance.drawn()) == inside(all_lines(result.outcomes), period)
+  }
+
+  // Nobody pays the ordinary tariff for want of a period that still has something left.
+  claim every period, balance in result.quotas {
+    over(all_lines(result.outcomes), period) == 0 or balance.remaining == 0
+  }
+
   // No import pays the ordinary tariff on anything while a later one gets the same period's quota.
   claim every (early, first) in result.outcomes {
     every (late, second) in result.outcomes {
@@ -225,7 +235,6 @@ pub fn Estimate.new(
   spec in_order = shipments
   for done, shipment in take shipments {
     invariant outcomes.map(pair => pair.0) == in_order[..done]
-    invariant every later in in_order[done..] { have_no_draw_after(quotas, later.date) }
     invariant every (earlier, outcome) in outcomes { outcome.is_of(earlier, tables) }
 
     invariant take_turns(all_lines(outcomes), old quotas)
@@ -264,8 +273,6 @@ pub fn Estimate.refused_count(self) -> Int {
 }
 
 fn decide(shipment: Shipment, tables: Tables, edit quotas: Map<Period, Quota>) -> Outcome {
-  proved require have_no_draw_after(quotas, shipment.date)
-  claim have_no_draw_after(quotas, shipment.date)
   claim take_turns(result.lines(), old quotas) and account_for(result.lines(), old quotas, quotas)
   claim if result is :refused(_, _) { identical(quotas, old quotas) }
   claim result.is_of(shipment, tables)
@@ -281,7 +288,7 @@ fn decide(shipment: Shipment, tables: Tables, edit quotas: Map<Period, Quota>) -
 
   var lines = List<AssessedLine>()
   for i, line in shipment.lines {
-    invariant lines.size == i and have_no_draw_after(quotas, shipment.date)
+    invariant lines.size == i
 
     // The lines so far explain every change to the quotas.
     invariant take_turns(lines, old quotas) and account_for(lines, old quotas, quotas)
@@ -380,9 +387,6 @@ fn assess_line(
   tables: Tables,
   edit quotas: Map<Period, Quota>,
 ) -> AssessedLine {
-  proved require have_no_draw_after(quotas, date)
-  claim have_no_draw_after(quotas, date)
-
   claim take_turns([result], old quotas) and account_for([result], old quotas, quotas)
 
   // However the line is split, all of it is charged, and none of it twice.
@@ -410,7 +414,7 @@ fn assess_line(
   period = tables.period_on(lower.quota, date) else panic("a line with no period is refused")
   edit balance = quotas[period]
   available = balance.remaining
-  draw = balance.draw(date, line.quantity)
+  draw = balance.draw(line.quantity)
   assessed =
     line_duty.assess(line_duty.split(draw, lower.tariff, whole.tariff), value, tables.rules)
   is_dearer = assessed.duty.amount.compare(ordinary.duty.amount) > 0

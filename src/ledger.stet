@@ -63,10 +63,6 @@ spec fn take_turns(lines: [AssessedLine], before: Map<Period, Quota>) -> Bool {
   }
 }
 
-spec fn have_no_draw_after(quotas: Map<Period, Quota>, date: Date) -> Bool {
-  every _, quota in quotas { quota.has_no_draw_after(date) }
-}
-
 proof fn one_after_another(
   first: [AssessedLine],
   second: [AssessedLine],

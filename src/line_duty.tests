@@ -1,8 +1,8 @@
-import ./helpers { day, number, units }
+import ./helpers { number, units }
 
 // A line that's worth 100, at 10% inside its quota, and at 50% plus 0.333 a unit over it.
 fn assess_split(inside: Str, over: Str, rounding_rules: Str = "") -> Text {
-  draw = Draw { date: day("2027-01-10"), inside: units(inside), over: units(over) }
+  draw = Draw { inside: units(inside), over: units(over) }
   in_quota = Tariff { percent: number("10"), per_unit: none }
   ordinary = Tariff { percent: number("50"), per_unit: number("0.333") }
   rules = rulebook.read("duty in USD\n{rounding_rules}")

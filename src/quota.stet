@@ -1,4 +1,4 @@
-// Quotas. Each period of one has its own balance, with a record of the imports that drew on it.
+// Quotas. Each period of one has its own balance, which imports draw on.
 import csv
 import time { Date }
 import ./days { Days }
@@ -16,59 +16,36 @@ pub Period is Shown {
 pub data Calendar { unit: Text, periods: Timeline<Period> }
 
 // How a line's quantity was divided: `inside` came out of the quota, and `over` is the rest.
-pub data Draw { date: Date, inside: Quantity, over: Quantity }
+pub data Draw { inside: Quantity, over: Quantity }
 
 // What a quota allows in one period.
 pub type Quota {
   pub readonly unit: Text,
   pub readonly opening: Quantity,
   pub readonly remaining: Quantity,
-  pub readonly draws: List<Draw>,
 }
-  // The quota is never overdrawn, since `remaining` can't be negative.
-  claim @draws.sum(draw => Int(draw.inside)) + Int(@remaining) == Int(@opening)
+  claim @remaining <= @opening
 
-  // Nobody pays the ordinary tariff while there's quota left.
-  claim every draw in @draws { draw.over == 0 or @remaining == 0 }
+pub fn Quota.new(unit: Str, opening: Quantity) -> Quota {
+  claim result.opening == opening and result.remaining == opening
 
-  // If an import got any of the quota, every earlier one got all that it asked for.
-  claim every early in @draws {
-    every late in @draws {
-      if early.date < late.date and late.inside > 0 { early.over == 0 }
-    }
-  }
-
-  claim every draw in @draws { draw.date <= @draws[@draws.size - 1].date }
-
-pub fn Quota.new(unit: Str, balance: Quantity) -> Quota {
-  claim result.opening == balance and result.draws.is_empty()
-
-  Quota { unit, opening: balance, remaining: balance, draws: [] }
+  Quota { unit, opening, remaining: opening }
 }
 
 pub fn Quota.drawn(self) -> Quantity {
-  claim Int(result) == @draws.sum(draw => Int(draw.inside))
+  claim Int(result) + Int(@remaining) == Int(@opening)
 
   @opening - @remaining
 }
 
-pub spec fn Quota.has_no_draw_after(self, date: Date) -> Bool {
-  every draw in @draws { draw.date <= date }
-}
-
-// Imports have to draw in order of date.
-pub fn Quota.draw(edit self, date: Date, wanted: Quantity) -> Draw {
-  proved require @has_no_draw_after(date)
-  require if @draws.last() is some(latest) { latest.date <= date }
+pub fn Quota.draw(edit self, wanted: Quantity) -> Draw {
   claim result.inside == min(wanted, old @remaining)
-  claim result.inside + result.over == wanted and result.date == date
-  claim @draws == old @draws + [result] and @opening == old @opening
+  claim result.inside + result.over == wanted
+  claim @remaining == old @remaining - result.inside and @opening == old @opening
 
   inside = min(wanted, @remaining)
-  draw = Draw { date, inside, over: wanted - inside }
   @remaining -= inside
-  @draws.push(draw)
-  draw
+  Draw { inside, over: wanted - inside }
 }
 
 data Balance { quota: Name, balance: Quantity, unit: Name, first_day: Date?, last_day: Date? }
@@ -97,7 +74,7 @@ pub data Quotas { calendars: Map<Text, Calendar>, balances: Map<Period, Quota> }
 pub fn read(text: Str) -> Quotas {
   claim if succeeds {
     agree(result.calendars, result.balances)
-      and every _, quota in result.balances { quota.draws.is_empty() }
+      and every _, quota in result.balances { quota.remaining == quota.opening }
   }
 
   var calendars = Map<Text, Calendar>(), balances = Map<Period, Quota>()

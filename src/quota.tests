@@ -1,4 +1,4 @@
-import ./helpers { day, mistake_in, undated, units }
+import ./helpers { mistake_in, undated, units }
 
 const heading = "quota,balance,unit\n"
 const dated = "quota,balance,unit,first_day,last_day\n"
@@ -7,7 +7,7 @@ const dated = "quota,balance,unit,first_day,last_day\n"
 fn draws_of(quantities: Str) -> Text {
   var quotas = read(heading + "CHEESE,100.5,kg").balances, divided = List<Text>()
   for word in quantities.words() {
-    draw = quotas[undated("CHEESE")].draw(day("2027-01-10"), units(word))
+    draw = quotas[undated("CHEESE")].draw(units(word))
     divided.push("{draw.inside}+{draw.over}")
   }
 

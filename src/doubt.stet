@@ -8,21 +8,21 @@ data Doubts { periods: Set<Period>, dates: Set<Date> }
 fn doubts_from(outcomes: [(Shipment, Outcome)]) -> Doubts {
   claim every period: Period {
     result.periods.has(period) == any (_, outcome) in outcomes {
-      outcome is :refused(_, quotas) and quotas.periods.has(period)
+      outcome is :refused(_, warning) and warning.periods.has(period)
     }
   }
 
   claim every date: Date {
     result.dates.has(date) == any (shipment, outcome) in outcomes {
-      outcome is :refused(_, quotas) and quotas.may_need_others and shipment.date == date
+      outcome is :refused(_, warning) and warning.may_need_others and shipment.date == date
     }
   }
 
   var periods = Set<Period>(), dates = Set<Date>()
   for (shipment, outcome) in outcomes {
-    :refused(_, quotas) = outcome else continue
-    periods.extend(quotas.periods)
-    if quotas.may_need_others { dates.add(shipment.date) }
+    :refused(_, warning) = outcome else continue
+    periods.extend(warning.periods)
+    if warning.may_need_others { dates.add(shipment.date) }
   }
 
   Doubts { periods, dates }
@@ -57,10 +57,10 @@ fn periods_drawn(lines: [AssessedLine]) -> Set<Period> {
 pub fn Estimate.is_in_doubt(self, position: Size) -> Bool {
   require position < @outcomes.size
   claim result == any (earlier, outcome) in @outcomes[..position] {
-    outcome is :refused(_, quotas) and any period: Period {
+    outcome is :refused(_, warning) and any period: Period {
       draw_on(@outcomes[position].1.lines(), period)
-        and (quotas.periods.has(period)
-          or (quotas.may_need_others and period.days.covers(earlier.date)))
+        and (warning.periods.has(period)
+          or (warning.may_need_others and period.days.covers(earlier.date)))
     }
   }
 

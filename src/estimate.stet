@@ -8,7 +8,7 @@ import ./fraction { Fraction }
 import ./line_duty { LineDuty, Portion }
 import ./listing { Listing, Scope }
 import ./quantity { Quantity }
-import ./quota { Calendar, Draw, Period, Quota }
+import ./quota { Quota, Draw, Period, Balance }
 import ./refusal { Reason, Refused }
 import ./rounding { Figure }
 import ./rulebook { Rules }
@@ -22,7 +22,7 @@ pub data Tables {
   rules: Rules,
   rates: Rates,
   listings: Map<Text, Listing>,
-  calendars: Map<Text, Calendar>,
+  quotas: Map<Text, Quota>,
 }
 
 // What a line got of its quota. `available` is what was left just before.
@@ -44,14 +44,14 @@ pub data Assessment { valuation: Valuation, lines: List<AssessedLine>, duty: Fig
 
 // The periods that a refused shipment would have drawn on, and that had something left. If some of
 // its goods are unknown, it may need others.
-pub data QuotasAtStake { periods: List<Period>, may_need_others: Bool }
+pub data Warning { periods: List<Period>, may_need_others: Bool }
 
-pub type Outcome = assessed(Assessment) | refused(reasons: List<Reason>, quotas: QuotasAtStake)
+pub type Outcome = assessed(Assessment) | refused(reasons: List<Reason>, warning: Warning)
 
 pub data Estimate {
   currency: Text,
   outcomes: List<(Shipment, Outcome)>,
-  quotas: Map<Period, Quota>,
+  balances: Map<Period, Balance>,
 }
 
 // Whether the shipment was estimated from all that it needs, or else refused for true reasons.
@@ -85,7 +85,7 @@ spec fn name_line_problems(reasons: [Reason], shipment: Shipment, tables: Tables
 }
 
 spec fn period_covering(tables: Tables, quota: Str, date: Date) -> Period? {
-  tables.calendars.get(quota)?.periods.covering(date)?.value
+  tables.quotas.get(quota)?.periods.covering(date)?.value
 }
 
 spec fn has_tariff(line: Line, date: Date, tables: Tables) -> Bool {
@@ -182,11 +182,11 @@ spec fn is_charged(parts: [Charges], tariff: Tariff, quantity: Int) -> Bool {
 pub fn Estimate.new(
   take shipments: List<Shipment>,
   tables: Tables,
-  take quotas: Map<Period, Quota>,
+  take balances: Map<Period, Balance>,
 ) -> Estimate {
-  proved require every _, balance in quotas { balance.remaining == balance.opening }
-  proved require quota.agree(tables.calendars, quotas)
-  proved require listing.match_quotas(tables.listings, tables.calendars)
+  proved require every _, balance in balances { balance.remaining == balance.opening }
+  proved require quota.agree(tables.quotas, balances)
+  proved require listing.match_quotas(tables.listings, tables.quotas)
   proved require tables.rates.duty_currency == tables.rules.currency
   claim result.currency == tables.rates.duty_currency
 
@@ -195,26 +195,26 @@ pub fn Estimate.new(
   claim result.outcomes.map(pair => pair.0).sorted((a, b) => a.date < b.date)
   claim every (shipment, outcome) in result.outcomes { outcome.is_of(shipment, tables) }
 
-  claim take_turns(all_lines(result.outcomes), old quotas)
-  claim account_for(all_lines(result.outcomes), old quotas, result.quotas)
+  claim take_turns(all_lines(result.outcomes), old balances)
+  claim account_for(all_lines(result.outcomes), old balances, result.balances)
 
   // Nobody pays another origin's tariff or another day's, or uses up another day's quota.
   claim every (shipment, outcome) in result.outcomes {
-    outcome.uses_own_rows(shipment, tables, old quotas)
+    outcome.uses_own_rows(shipment, tables, old balances)
   }
 
   // No more is charged at a quota's tariff than each period's balance allows.
-  claim every period, balance in old quotas {
+  claim every period, balance in old balances {
     inside(all_lines(result.outcomes), period) <= Int(balance.opening)
   }
 
   // What a period says was drawn from it is what was charged at its quota's tariff.
-  claim every period, balance in result.quotas {
+  claim every period, balance in result.balances {
     Int(balance.drawn()) == inside(all_lines(result.outcomes), period)
   }
 
   // Nobody pays the ordinary tariff for want of a period that still has something left.
-  claim every period, balance in result.quotas {
+  claim every period, balance in result.balances {
     over(all_lines(result.outcomes), period) == 0 or balance.remaining == 0
   }
 
@@ -237,11 +237,11 @@ pub fn Estimate.new(
     invariant outcomes.map(pair => pair.0) == in_order[..done]
     invariant every (earlier, outcome) in outcomes { outcome.is_of(earlier, tables) }
 
-    invariant take_turns(all_lines(outcomes), old quotas)
-    invariant account_for(all_lines(outcomes), old quotas, quotas)
+    invariant take_turns(all_lines(outcomes), old balances)
+    invariant account_for(all_lines(outcomes), old balances, balances)
     invariant every (_, outcome) in outcomes {
       every period: Period {
-        over(outcome.lines(), period) == 0 or left(quotas, period) == 0
+        over(outcome.lines(), period) == 0 or left(balances, period) == 0
       }
     }
 
@@ -253,51 +253,52 @@ pub fn Estimate.new(
       }
     }
 
-    spec before = quotas
-    outcome = decide(shipment, tables, edit quotas)
-    proof one_after_another(all_lines(outcomes), outcome.lines(), old quotas, before, quotas)
+    spec before = balances
+    outcome = decide(shipment, tables, edit balances)
+    proof one_after_another(all_lines(outcomes), outcome.lines(), old balances, before, balances)
     outcomes.push((shipment, outcome))
   }
 
   prove every (shipment, outcome) in outcomes {
-    outcome.uses_own_rows(shipment, tables, old quotas)
+    outcome.uses_own_rows(shipment, tables, old balances)
   } by {
-    no_misuse(shipment, outcome, tables, old quotas)
+    no_misuse(shipment, outcome, tables, old balances)
   }
 
-  Estimate { currency: tables.rules.currency, outcomes, quotas }
+  Estimate { currency: tables.rules.currency, outcomes, balances }
 }
 
 pub fn Estimate.refused_count(self) -> Int {
   @outcomes.count(((_, outcome)) => outcome is :refused(_, _))
 }
 
-fn decide(shipment: Shipment, tables: Tables, edit quotas: Map<Period, Quota>) -> Outcome {
-  claim take_turns(result.lines(), old quotas) and account_for(result.lines(), old quotas, quotas)
-  claim if result is :refused(_, _) { identical(quotas, old quotas) }
+fn decide(shipment: Shipment, tables: Tables, edit balances: Map<Period, Balance>) -> Outcome {
+  claim take_turns(result.lines(), old balances)
+    and account_for(result.lines(), old balances, balances)
+  claim if result is :refused(_, _) { identical(balances, old balances) }
   claim result.is_of(shipment, tables)
 
   reasons = tariff_problems(shipment, tables)
   valued = valuation.value(shipment, tables.rates, tables.rules) catch refused {
-    return :refused(refused.reasons + reasons, quotas_at_stake(shipment, tables, quotas))
+    return :refused(refused.reasons + reasons, warning_for(shipment, tables, balances))
   }
 
   if not reasons.is_empty() {
-    return :refused(reasons, quotas_at_stake(shipment, tables, quotas))
+    return :refused(reasons, warning_for(shipment, tables, balances))
   }
 
   var lines = List<AssessedLine>()
   for i, line in shipment.lines {
     invariant lines.size == i
 
-    // The lines so far explain every change to the quotas.
-    invariant take_turns(lines, old quotas) and account_for(lines, old quotas, quotas)
+    // The lines so far explain every change to the balances.
+    invariant take_turns(lines, old balances) and account_for(lines, old balances, balances)
 
-    spec before = quotas
-    next = assess_line(line, valued.customs_values[i].amount, shipment.date, tables, edit quotas)
+    spec before = balances
+    next = assess_line(line, valued.customs_values[i].amount, shipment.date, tables, edit balances)
 
     // This extends the invariant by one more line.
-    proof one_after_another(lines, [next], old quotas, before, quotas)
+    proof one_after_another(lines, [next], old balances, before, balances)
     lines.push(next)
   }
 
@@ -307,7 +308,7 @@ fn decide(shipment: Shipment, tables: Tables, edit quotas: Map<Period, Quota>) -
 }
 
 fn Tables.period_on(self, quota: Str, date: Date) -> read Period? {
-  @calendars[quota].periods.on(date)?.value
+  @quotas[quota].periods.on(date)?.value
 }
 
 fn tariff_problems(shipment: Shipment, tables: Tables) -> List<Reason> {
@@ -349,11 +350,7 @@ fn missing_row(number: Int, line: Line, date: Date, tables: Tables) -> Reason? {
   if tables.period_on(quota, date) is none { :no_period(number, quota, date) } else { none }
 }
 
-fn quotas_at_stake(
-  shipment: Shipment,
-  tables: Tables,
-  quotas: Map<Period, Quota>,
-) -> QuotasAtStake {
+fn warning_for(shipment: Shipment, tables: Tables, balances: Map<Period, Balance>) -> Warning {
   var periods = List<Period>(), has_unknown_goods = shipment.lines.is_empty()
   for line in shipment.lines {
     listed = tables.listings.get(line.code) else {
@@ -368,16 +365,16 @@ fn quotas_at_stake(
 
     lower = choice.in_quota?.terms else continue
     period = tables.period_on(lower.quota, shipment.date) else continue
-    if quotas[period].remaining > 0 { periods.push_unique(period) }
+    if balances[period].remaining > 0 { periods.push_unique(period) }
   }
 
-  may_need_others = has_unknown_goods and tables.calendars.any((_, calendar) => {
-    calendar.periods.on(shipment.date)?.value is some(period)
-      and quotas[period].remaining > 0
+  may_need_others = has_unknown_goods and tables.quotas.any((_, quota) => {
+    quota.periods.on(shipment.date)?.value is some(period)
+      and balances[period].remaining > 0
       and not periods.has(period)
   })
 
-  QuotasAtStake { periods, may_need_others }
+  Warning { periods, may_need_others }
 }
 
 fn assess_line(
@@ -385,9 +382,9 @@ fn assess_line(
   value: Fraction,
   date: Date,
   tables: Tables,
-  edit quotas: Map<Period, Quota>,
+  edit balances: Map<Period, Balance>,
 ) -> AssessedLine {
-  claim take_turns([result], old quotas) and account_for([result], old quotas, quotas)
+  claim take_turns([result], old balances) and account_for([result], old balances, balances)
 
   // However the line is split, all of it is charged, and none of it twice.
   claim result.assessed.charges.sum(part => Int(part.quantity)) == Int(line.quantity)
@@ -412,7 +409,7 @@ fn assess_line(
   }
 
   period = tables.period_on(lower.quota, date) else panic("a line with no period is refused")
-  edit balance = quotas[period]
+  edit balance = balances[period]
   available = balance.remaining
   draw = balance.draw(line.quantity)
   assessed =

@@ -4,7 +4,8 @@ import ./working
 // Each kilogram is worth 1. Cheese and curd share a quota of 100 kg, inside which they pay 10% and
 // not 50%. Whey has a quota that costs more than it saves.
 fn estimate_of(shipment_rows: Str, lines: [(Str, Str, Int, Str)]) -> Estimate {
-  quota.Quotas { calendars, balances } = quota.read("quota,balance,unit\nDAIRY,100,kg\nWHEY,100,kg")
+  quota.QuotaTable { quotas, balances } =
+    quota.read("quota,balance,unit\nDAIRY,100,kg\nWHEY,100,kg")
   listings = listing.read(
     """
       code,percent,per_unit,unit,quota
@@ -16,7 +17,7 @@ fn estimate_of(shipment_rows: Str, lines: [(Str, Str, Int, Str)]) -> Estimate {
       whey,,1,kg,WHEY
       milk,,1,l,
       """,
-    calendars,
+    quotas,
   )
   var invoice_rows = ""
   for (name, code, kilograms, currency) in lines {
@@ -27,7 +28,7 @@ fn estimate_of(shipment_rows: Str, lines: [(Str, Str, Int, Str)]) -> Estimate {
     rules: rulebook.read("duty in USD"),
     rates: exchange.read("", "USD"),
     listings,
-    calendars,
+    quotas,
   }
 
   Estimate(shipments_of(shipment_rows, invoice_rows).values(), tables, balances)
@@ -51,7 +52,7 @@ test "earlier imports get the quota first, however they're listed" {
     ("A", "cheese", 60, "USD"),
   ])
   expect found.outline() == "A 6; B 14; C 30"
-  expect found.quotas[undated("DAIRY")].remaining == 0
+  expect found.balances[undated("DAIRY")].remaining == 0
 }
 
 test "on one day, the order of the shipments decides, and then the order of the lines" {
@@ -78,8 +79,8 @@ test "a refused shipment has all its reasons given, and draws no quota" {
       + " & line 3 has the code jam, which isn't in the tariff table"
       + "; B 10; C line 2 has the code jam, which isn't in the tariff table"
   expect found.refused_count() == 2
-  expect found.outcomes[0].1 is :refused(_, quotas)
-    and quotas == QuotasAtStake { periods: [undated("DAIRY")], may_need_others: true }
+  expect found.outcomes[0].1 is :refused(_, warning)
+    and warning == Warning { periods: [undated("DAIRY")], may_need_others: true }
   expect found.outcomes[2].1 is :refused(_, later) and later.periods.is_empty()
 }
 

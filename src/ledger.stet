@@ -32,20 +32,20 @@ spec fn over(lines: [AssessedLine], period: Period) -> Int {
   })
 }
 
-spec fn left(quotas: Map<Period, Quota>, period: Period) -> Int {
-  if quotas.get(period) is some(quota) { Int(quota.remaining) } else { 0 }
+spec fn left(balances: Map<Period, Balance>, period: Period) -> Int {
+  if balances.get(period) is some(balance) { Int(balance.remaining) } else { 0 }
 }
 
-spec fn opening(quotas: Map<Period, Quota>, period: Period) -> Quantity? {
-  quotas.get(period)?.opening
+spec fn opening(balances: Map<Period, Balance>, period: Period) -> Quantity? {
+  balances.get(period)?.opening
 }
 
-// Whether these lines, and nothing else, took the quotas from `before` to `after`, and none of them
-// went over a period that has anything left.
+// Whether these lines, and nothing else, took the balances from `before` to `after`, and none of
+// them went over a period that has anything left.
 spec fn account_for(
   lines: [AssessedLine],
-  before: Map<Period, Quota>,
-  after: Map<Period, Quota>,
+  before: Map<Period, Balance>,
+  after: Map<Period, Balance>,
 ) -> Bool {
   every period: Period {
     left(after, period) == left(before, period) - inside(lines, period)
@@ -55,7 +55,7 @@ spec fn account_for(
 }
 
 // Whether each line was offered just what the lines before it had left of its period.
-spec fn take_turns(lines: [AssessedLine], before: Map<Period, Quota>) -> Bool {
+spec fn take_turns(lines: [AssessedLine], before: Map<Period, Balance>) -> Bool {
   every i, line in lines {
     if line.quota_use is some(used) {
       Int(used.available) == left(before, used.period) - inside(lines[..i], used.period)
@@ -66,9 +66,9 @@ spec fn take_turns(lines: [AssessedLine], before: Map<Period, Quota>) -> Bool {
 proof fn one_after_another(
   first: [AssessedLine],
   second: [AssessedLine],
-  start: Map<Period, Quota>,
-  middle: Map<Period, Quota>,
-  end: Map<Period, Quota>,
+  start: Map<Period, Balance>,
+  middle: Map<Period, Balance>,
+  end: Map<Period, Balance>,
 ) {
   require take_turns(first, start), account_for(first, start, middle)
   require take_turns(second, middle), account_for(second, middle, end)

@@ -3,7 +3,7 @@ import csv
 import time { Date }
 import ./days { Days }
 import ./fraction { Fraction }
-import ./quota { Calendar }
+import ./quota { Quota }
 import ./sheet { Code, Row }
 import ./tariff { Tariff }
 import ./timeline { Dated, Timeline }
@@ -116,7 +116,7 @@ Entry is csv.Csv
 
 // Whether each quota that a listing names has a balance, in the unit that the listing demands of a
 // line. So litres can't be drawn from a quota of kilograms.
-pub spec fn match_quotas(listings: Map<Text, Listing>, quotas: Map<Text, Calendar>) -> Bool {
+pub spec fn match_quotas(listings: Map<Text, Listing>, quotas: Map<Text, Quota>) -> Bool {
   every _, listing in listings {
     every _, dated in listing.in_quota {
       every row in dated.entries {
@@ -127,7 +127,7 @@ pub spec fn match_quotas(listings: Map<Text, Listing>, quotas: Map<Text, Calenda
 }
 
 // Returns the listings by code.
-pub fn read(text: Str, quotas: Map<Text, Calendar>) -> Map<Text, Listing> {
+pub fn read(text: Str, quotas: Map<Text, Quota>) -> Map<Text, Listing> {
   claim if succeeds { match_quotas(result, quotas) }
 
   rows =

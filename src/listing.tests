@@ -4,7 +4,7 @@ const dated = "{tariff_headings},first_day,last_day"
 const by_origin = "{tariff_headings},origin"
 
 fn table_of(rows: Str, heading: Str = tariff_headings) -> Map<Text, Listing> {
-  read("{heading}\n{rows}", quota.read("quota,balance,unit\nQ,10,kg\nLITRES,10,l").calendars)
+  read("{heading}\n{rows}", quota.read("quota,balance,unit\nQ,10,kg\nLITRES,10,l").quotas)
 }
 
 test "a quota's row may come first, and gives the code the quota's unit" {

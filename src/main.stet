@@ -9,7 +9,7 @@ import ./estimate { Estimate, Outcome, Tables }
 import ./exchange
 import ./listing
 import ./mistake { Mistake }
-import ./quota
+import ./quota { QuotaTable }
 import ./report
 import ./rulebook
 import ./shipment { Shipment }
@@ -54,12 +54,12 @@ fn parse_file<T: Owned>(folder: Path, file: File, parse: fn(Str) -> T fails Mist
 fn estimate_folder(folder: Path) -> Estimate {
   rules = parse_file(folder, :rules, text => rulebook.read(text))
   rates = parse_file(folder, :rates, text => exchange.read(text, rules.currency))
-  quotas = parse_file(folder, :quotas, text => quota.read(text))
-  listings = parse_file(folder, :tariffs, text => listing.read(text, quotas.calendars))
+  QuotaTable { quotas, balances } = parse_file(folder, :quotas, text => quota.read(text))
+  listings = parse_file(folder, :tariffs, text => listing.read(text, quotas))
   var shipments = parse_file(folder, :shipments, text => shipment.read(text))
   parse_file(folder, :invoices, text => shipment.add_invoices(edit shipments, text))
-  tables = Tables { rules, rates, listings, calendars: quotas.calendars }
-  Estimate(shipments.values(), tables, quotas.balances)
+  tables = Tables { rules, rates, listings, quotas }
+  Estimate(shipments.values(), tables, balances)
 }
 
 // Refusals go to standard error too, where they're seen when the report goes to a file.

@@ -6,14 +6,14 @@ spec fn Outcome.uses_own_rows(
   self,
   shipment: Shipment,
   tables: Tables,
-  quotas: Map<Period, Quota>,
+  balances: Map<Period, Balance>,
 ) -> Bool {
   opaque
 
   every i, found in @lines() {
     shipment.lines.get(i) is some(line)
       and found.pays_own_tariffs(line, shipment.date, tables)
-      and found.draws_own_period(line, shipment.date, quotas)
+      and found.draws_own_period(line, shipment.date, balances)
   }
 }
 
@@ -28,10 +28,10 @@ spec fn AssessedLine.draws_own_period(
   self,
   line: Line,
   date: Date,
-  quotas: Map<Period, Quota>,
+  balances: Map<Period, Balance>,
 ) -> Bool {
   used = @quota_use else return true
-  quotas.get(used.period)?.unit == line.unit and every period, _ in quotas {
+  balances.get(used.period)?.unit == line.unit and every period, _ in balances {
     if period.quota == used.period.quota { period.days.covers(date) == (period == used.period) }
   }
 }
@@ -40,11 +40,11 @@ proof fn no_misuse(
   shipment: Shipment,
   outcome: Outcome,
   tables: Tables,
-  quotas: Map<Period, Quota>,
+  balances: Map<Period, Balance>,
 ) {
-  require outcome.is_of(shipment, tables), quota.agree(tables.calendars, quotas)
-  require listing.match_quotas(tables.listings, tables.calendars)
-  claim outcome.uses_own_rows(shipment, tables, quotas)
+  require outcome.is_of(shipment, tables), quota.agree(tables.quotas, balances)
+  require listing.match_quotas(tables.listings, tables.quotas)
+  claim outcome.uses_own_rows(shipment, tables, balances)
 
   :assessed(found) = outcome else return
   prove every i, line in shipment.lines {
@@ -54,9 +54,9 @@ proof fn no_misuse(
   }
 
   prove every i, line in shipment.lines {
-    found.lines[i].draws_own_period(line, shipment.date, quotas)
+    found.lines[i].draws_own_period(line, shipment.date, balances)
   } by {
-    own_period(found.lines[i], line, shipment.date, tables, quotas)
+    own_period(found.lines[i], line, shipment.date, tables, balances)
   }
 }
 
@@ -70,10 +70,9 @@ proof fn own_period(
   line: Line,
   date: Date,
   tables: Tables,
-  quotas: Map<Period, Quota>,
+  balances: Map<Period, Balance>,
 ) {
   require found.is_of(line, date, tables), has_tariff(line, date, tables)
-  require quota.agree(tables.calendars, quotas),
-    listing.match_quotas(tables.listings, tables.calendars)
-  claim found.draws_own_period(line, date, quotas)
+  require quota.agree(tables.quotas, balances), listing.match_quotas(tables.listings, tables.quotas)
+  claim found.draws_own_period(line, date, balances)
 }

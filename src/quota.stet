@@ -13,32 +13,32 @@ pub Period is Shown {
 }
 
 // One quota's periods, and the unit that they're all counted in.
-pub data Calendar { unit: Text, periods: Timeline<Period> }
+pub data Quota { unit: Text, periods: Timeline<Period> }
 
 // How a line's quantity was divided: `inside` came out of the quota, and `over` is the rest.
 pub data Draw { inside: Quantity, over: Quantity }
 
-// What a quota allows in one period.
-pub type Quota {
+// What a quota allows in one period, and how much of that is left.
+pub type Balance {
   pub readonly unit: Text,
   pub readonly opening: Quantity,
   pub readonly remaining: Quantity,
 }
   claim @remaining <= @opening
 
-pub fn Quota.new(unit: Str, opening: Quantity) -> Quota {
+pub fn Balance.new(unit: Str, opening: Quantity) -> Balance {
   claim result.opening == opening and result.remaining == opening
 
-  Quota { unit, opening, remaining: opening }
+  Balance { unit, opening, remaining: opening }
 }
 
-pub fn Quota.drawn(self) -> Quantity {
+pub fn Balance.drawn(self) -> Quantity {
   claim Int(result) + Int(@remaining) == Int(@opening)
 
   @opening - @remaining
 }
 
-pub fn Quota.draw(edit self, wanted: Quantity) -> Draw {
+pub fn Balance.draw(edit self, wanted: Quantity) -> Draw {
   claim result.inside == min(wanted, old @remaining)
   claim result.inside + result.over == wanted
   claim @remaining == old @remaining - result.inside and @opening == old @opening
@@ -48,53 +48,54 @@ pub fn Quota.draw(edit self, wanted: Quantity) -> Draw {
   Draw { inside, over: wanted - inside }
 }
 
-data Balance { quota: Name, balance: Quantity, unit: Name, first_day: Date?, last_day: Date? }
+// Each row is one period of its quota.
+data Entry { quota: Name, balance: Quantity, unit: Name, first_day: Date?, last_day: Date? }
 
-Balance is csv.Csv
+Entry is csv.Csv
 
-// Whether the calendars list just the periods that have a balance, each under its own name, days
+// Whether the quotas list just the periods that have a balance, each under its own name, days
 // and unit.
-pub spec fn agree(calendars: Map<Text, Calendar>, quotas: Map<Period, Quota>) -> Bool {
-  (every name, calendar in calendars {
-    every entry in calendar.periods.entries {
+pub spec fn agree(quotas: Map<Text, Quota>, balances: Map<Period, Balance>) -> Bool {
+  (every name, quota in quotas {
+    every entry in quota.periods.entries {
       entry.value.quota == name
         and entry.value.days == entry.days
-        and quotas.get(entry.value)?.unit == calendar.unit
+        and balances.get(entry.value)?.unit == quota.unit
     }
   })
-    and every period, _ in quotas {
-      calendars.get(period.quota) is some(calendar)
-        and any entry in calendar.periods.entries { entry.value == period }
+    and every period, _ in balances {
+      quotas.get(period.quota) is some(quota)
+        and any entry in quota.periods.entries { entry.value == period }
     }
 }
 
-// `calendars` is by the quota's name, and `balances` is in the file's order.
-pub data Quotas { calendars: Map<Text, Calendar>, balances: Map<Period, Quota> }
+// All that quotas.csv says. `quotas` is by name, and `balances` is in the file's order.
+pub data QuotaTable { quotas: Map<Text, Quota>, balances: Map<Period, Balance> }
 
-pub fn read(text: Str) -> Quotas {
+pub fn read(text: Str) -> QuotaTable {
   claim if succeeds {
-    agree(result.calendars, result.balances)
-      and every _, quota in result.balances { quota.remaining == quota.opening }
+    agree(result.quotas, result.balances)
+      and every _, balance in result.balances { balance.remaining == balance.opening }
   }
 
-  var calendars = Map<Text, Calendar>(), balances = Map<Period, Quota>()
-  for row in sheet.rows<Balance>(text, optional: [days.columns], spares: :only_with_all_optional) {
-    Balance { quota: name, balance, unit, first_day, last_day } = row.cells
+  var quotas = Map<Text, Quota>(), balances = Map<Period, Balance>()
+  for row in sheet.rows<Entry>(text, optional: [days.columns], spares: :only_with_all_optional) {
+    Entry { quota: name, balance, unit, first_day, last_day } = row.cells
     period = Period { quota: name, days: days.in_row(row, first_day, last_day) }
-    edit calendar = calendars.get_or_insert(name, Calendar { unit, periods: Timeline() })
-    if calendar.periods.overlap(period.days) is some(both) {
+    edit quota = quotas.get_or_insert(name, Quota { unit, periods: Timeline() })
+    if quota.periods.overlap(period.days) is some(both) {
       fail row.mistake("quota {name} is listed twice{both.phrase(" ")}")
     }
 
-    if calendar.unit != unit {
+    if quota.unit != unit {
       fail row.mistake(
-        "another period of quota {name} is counted in {calendar.unit}, so this has to be too"
+        "another period of quota {name} is counted in {quota.unit}, so this has to be too"
       )
     }
 
-    calendar.periods.add(period.days, period)
-    balances[period] = Quota(unit, balance)
+    quota.periods.add(period.days, period)
+    balances[period] = Balance(unit, balance)
   }
 
-  Quotas { calendars, balances }
+  QuotaTable { quotas, balances }
 }

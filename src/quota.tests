@@ -5,9 +5,9 @@ const dated = "quota,balance,unit,first_day,last_day\n"
 
 // Draws each quantity in turn from a balance of 100.5, and says how each was divided.
 fn draws_of(quantities: Str) -> Text {
-  var quotas = read(heading + "CHEESE,100.5,kg").balances, divided = List<Text>()
+  var balances = read(heading + "CHEESE,100.5,kg").balances, divided = List<Text>()
   for word in quantities.words() {
-    draw = quotas[undated("CHEESE")].draw(units(word))
+    draw = balances[undated("CHEESE")].draw(units(word))
     divided.push("{draw.inside}+{draw.over}")
   }
 
@@ -32,8 +32,8 @@ test "a quota has one balance, which is kept exactly or refused" {
 }
 
 test "periods keep the file's order, and can't be mistaken for a quota with the same words" {
-  quotas = read(dated + "A,1,kg,2027-01-01,\nA (from 2027-01-01),2,l,,\nA,3,kg,,2026-12-31")
-  expect quotas.balances.map((period, quota) => "{period} {quota.opening}")
+  found = read(dated + "A,1,kg,2027-01-01,\nA (from 2027-01-01),2,l,,\nA,3,kg,,2026-12-31")
+  expect found.balances.map((period, balance) => "{period} {balance.opening}")
     == ["A (from 2027-01-01) 1", "A (from 2027-01-01) 2", "A (until 2026-12-31) 3"]
 }
 

@@ -12,7 +12,7 @@ pub fn write<E>(estimate: Estimate, add: fn([u8]) fails E) fails E {
   for (shipment, outcome) in estimate.outcomes { add("{working.show(shipment, outcome)}\n") }
 
   add(summary(estimate))
-  if not estimate.quotas.is_empty() { add("\n{quota_summary(estimate)}") }
+  if not estimate.balances.is_empty() { add("\n{quota_summary(estimate)}") }
 }
 
 // This isn't given the estimate, so it has no other shipment to show.
@@ -53,8 +53,14 @@ fn summary(estimate: Estimate) -> Text {
 
 fn quota_summary(estimate: Estimate) -> Text {
   var rows: List<List<Text>> = [["Quota", "Unit", "Opening", "Drawn", "Left"]]
-  for period, quota in estimate.quotas {
-    rows.push(["{period}", quota.unit, "{quota.opening}", "{quota.drawn()}", "{quota.remaining}"])
+  for period, balance in estimate.balances {
+    rows.push([
+      "{period}",
+      balance.unit,
+      "{balance.opening}",
+      "{balance.drawn()}",
+      "{balance.remaining}",
+    ])
   }
 
   unicode.format_table(rows, [:left, :left, :right, :right, :right])

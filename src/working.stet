@@ -30,15 +30,15 @@ pub fn show(shipment: Shipment, outcome: Outcome) -> Text {
   page.line("Shipment {shipment.name}, imported {shipment.date}")
   match outcome {
     :assessed(assessment) => page.add_assessment(shipment, assessment)
-    :refused(reasons, quotas) => {
+    :refused(reasons, warning) => {
       for reason in reasons { page.line("  REFUSED: {reason}") }
-      for period in quotas.periods {
+      for period in warning.periods {
         page.line(
           "  It has drawn nothing from quota {period}. Once it does, later shipments may pay more."
         )
       }
 
-      if quotas.may_need_others {
+      if warning.may_need_others {
         page.line(
           "  Not all of its goods are known. If they need a quota, later shipments may pay more."
         )

@@ -1,6 +1,6 @@
 // Estimates a batch of shipments in order of import date, which is the order that they get quota
 // in.
-part doubt, ledger, misuse
+part doubt, proofs/estimate, proofs/ledger, proofs/misuse
 
 import time { Date }
 import ./exchange { Rates }
@@ -52,131 +52,6 @@ pub data Estimate {
   currency: Text,
   outcomes: List<(Shipment, Outcome)>,
   balances: Map<Period, Balance>,
-}
-
-// Whether the shipment was estimated from all that it needs, or else refused for true reasons.
-spec fn Outcome.is_of(self, shipment: Shipment, tables: Tables) -> Bool {
-  opaque
-
-  match self {
-    :assessed(found) => valuation.has_rates(shipment, tables.rates)
-      and (every line in shipment.lines { has_tariff(line, shipment.date, tables) })
-      and found.is_of(shipment, tables)
-    :refused(reasons, _) => not reasons.is_empty()
-      and (shipment.lines.is_empty()
-        or valuation.name_missing_rates(reasons, shipment, tables.rates))
-      and name_line_problems(reasons, shipment, tables)
-      and every reason in reasons {
-        valuation.is_obstacle(reason, shipment, tables.rates, tables.rules)
-          or is_tariff_problem(reason, shipment, tables)
-      }
-  }
-}
-
-// Whether the reasons name all that's wrong with the lines' weights and tariffs, so that none hides
-// another.
-spec fn name_line_problems(reasons: [Reason], shipment: Shipment, tables: Tables) -> Bool {
-  every reason: Reason {
-    if valuation.is_weight_problem(reason, shipment)
-        or is_tariff_problem(reason, shipment, tables) {
-      reasons.has(reason)
-    }
-  }
-}
-
-spec fn period_covering(tables: Tables, quota: Str, date: Date) -> Period? {
-  tables.quotas.get(quota)?.periods.covering(date)?.value
-}
-
-spec fn has_tariff(line: Line, date: Date, tables: Tables) -> Bool {
-  tables.listings.get(line.code) is some(listed)
-    and not listed.lacks_origin(line.origin, date)
-    and listed.applying(line.origin, date) is some(choice)
-    and (listed.unit is none or listed.unit == line.unit)
-    and if choice.in_quota is some(lower) {
-      period_covering(tables, lower.terms.quota, date) is not none
-    } else {
-      true
-    }
-}
-
-spec fn is_tariff_problem(reason: Reason, shipment: Shipment, tables: Tables) -> Bool {
-  lines = shipment.lines
-  listings = tables.listings
-  match reason {
-    :no_tariff(number, code) =>
-      lines.get(number - 1) is some(line) and line.code == code and not listings.has(code)
-    :no_origin(number, code) => lines.get(number - 1) is some(line)
-      and line.code == code
-      and listings.get(code) is some(listed)
-      and listed.lacks_origin(line.origin, shipment.date)
-    :no_row(number, code, origin, date) => lines.get(number - 1) is some(line)
-      and line.code == code
-      and line.origin == origin
-      and date == shipment.date
-      and listings.get(code) is some(listed)
-      and not listed.lacks_origin(origin, date)
-      and listed.applying(origin, date) is none
-    :no_period(number, quota, date) => lines.get(number - 1) is some(line)
-      and date == shipment.date
-      and listings.get(line.code) is some(listed)
-      and not listed.lacks_origin(line.origin, date)
-      and listed.applying(line.origin, date)?.in_quota?.terms.quota == quota
-      and period_covering(tables, quota, date) is none
-    :wrong_unit(number, unit, needed) => lines.get(number - 1) is some(line)
-      and line.unit == unit
-      and unit != needed
-      and listings.get(line.code)?.unit == needed
-    else => false
-  }
-}
-
-// Whether this is the shipment's valuation, the duty on each of its lines, and their sum.
-spec fn Assessment.is_of(self, shipment: Shipment, tables: Tables) -> Bool {
-  opaque
-
-  @valuation.is_of(shipment, tables.rates, tables.rules)
-    and @lines.size == shipment.lines.size
-    and @valuation.customs_values.size == shipment.lines.size
-    and (every i, line in shipment.lines {
-      @lines[i].is_of(line, shipment.date, tables)
-        and @lines[i].assessed.is_on(@valuation.customs_values[i].amount, tables.rules)
-    })
-    and @duty.exact.is_sum_of(@lines.map(line => line.assessed.duty.amount))
-    and @duty.follows(tables.rules.roundings.get(:shipment_duty))
-}
-
-// Whether the line is charged by the rows chosen for it: at the quota's tariff on as much as was
-// left in the period that covers its date, and at the ordinary tariff on the rest.
-spec fn AssessedLine.is_of(self, line: Line, date: Date, tables: Tables) -> Bool {
-  opaque
-
-  choice = tables.listings.get(line.code)?.applying(line.origin, date) else return false
-  if @scopes is some(named)
-      and (named.ordinary != choice.ordinary.scope or named.in_quota != choice.in_quota?.scope) {
-    return false
-  }
-
-  ordinary = choice.ordinary.terms
-  parts = @assessed.charges
-  lower = choice.in_quota?.terms
-    else return @quota_use is none and is_charged(parts, ordinary, Int(line.quantity))
-  used = @quota_use else return false
-  inside = min(Int(line.quantity), Int(used.available))
-  over = Int(line.quantity) - inside
-  first_over = if inside > 0 { 1 } else { 0 }
-  used.period == period_covering(tables, lower.quota, date)
-    and Int(used.draw.inside) == inside
-    and Int(used.draw.over) == over
-    and first_over <= parts.size
-    and is_charged(parts[..first_over], lower.tariff, inside)
-    and is_charged(parts[first_over..], ordinary, over)
-}
-
-// Whether `parts` is one part with this tariff and quantity, or is empty if the quantity is 0.
-spec fn is_charged(parts: [Charges], tariff: Tariff, quantity: Int) -> Bool {
-  if quantity == 0 { return parts.size == 0 }
-  parts.size == 1 and parts[0].tariff == tariff and Int(parts[0].quantity) == quantity
 }
 
 pub fn Estimate.new(

@@ -1,5 +1,40 @@
-// Whether a shipment may yet lose its quota to an earlier one that's refused.
+// The quotas that a refused shipment may yet draw on, and so whether a later one may lose them.
 part of estimate
+
+// The periods that a refused shipment would have drawn on, and that had something left. If some of
+// its goods are unknown, it may need others.
+pub data Warning { periods: List<Period>, may_need_others: Bool }
+
+// `terms` are those that were found for the refused shipment's lines.
+fn warning_for(
+  reasons: [Reason],
+  terms: [Terms],
+  date: Date,
+  quotas: Map<Text, Quota>,
+  balances: Map<Period, Balance>,
+) -> Warning {
+  var periods = List<Period>()
+  for found in terms {
+    in_quota = found.in_quota else continue
+    if balances[in_quota.period].remaining > 0 { periods.push_unique(in_quota.period) }
+  }
+
+  may_need_others = reasons.any(leaves_goods_unknown) and quotas.any((_, quota) => {
+    quota.periods.on(date)?.value is some(period)
+      and balances[period].remaining > 0
+      and not periods.has(period)
+  })
+
+  Warning { periods, may_need_others }
+}
+
+fn leaves_goods_unknown(reason: Reason) -> Bool {
+  match reason {
+    :no_lines | :no_tariff(_, _) | :no_origin(_, _) | :no_row(_, _, _, _) => true
+    :no_rate(_) | :no_weight(_) | :nothing_to_spread_by(_) => false
+    :no_period(_, _, _) | :wrong_unit(_, _, _) => false
+  }
+}
 
 // The periods that refusals name, and the dates of those that may need others. One with unknown
 // goods has its date left out only if the other periods had nothing left for anyone to draw.

@@ -7,6 +7,7 @@ import ./exchange { Rates }
 import ./fraction { Fraction }
 import ./line_duty { LineDuty, Portion }
 import ./listing { Listing, Scope }
+import ./lookup { Lookup, Scopes, Tables, Terms }
 import ./quantity { Quantity }
 import ./quota { Quota, Draw, Period, Balance }
 import ./refusal { Reason, Refused }
@@ -17,19 +18,8 @@ import ./shipment { Line, Shipment }
 import ./tariff { Charges, Tariff }
 import ./valuation { Valuation }
 
-// What doesn't change from one shipment to the next.
-pub data Tables {
-  rules: Rules,
-  rates: Rates,
-  listings: Map<Text, Listing>,
-  quotas: Map<Text, Quota>,
-}
-
 // What a line got of its quota. `available` is what was left just before.
 pub data QuotaUse { period: Period, available: Quantity, draw: Draw }
-
-// What the tariff rows that were chosen for a line are for.
-pub data Scopes { ordinary: Scope, in_quota: Scope? }
 
 // `scopes` is only given where some row of the code has one. `duty_without_quota` is only given
 // where it's less, and so the quota was no help.
@@ -41,10 +31,6 @@ pub data AssessedLine {
 }
 
 pub data Assessment { valuation: Valuation, lines: List<AssessedLine>, duty: Figure }
-
-// The periods that a refused shipment would have drawn on, and that had something left. If some of
-// its goods are unknown, it may need others.
-pub data Warning { periods: List<Period>, may_need_others: Bool }
 
 pub type Outcome = assessed(Assessment) | refused(reasons: List<Reason>, warning: Warning)
 
@@ -153,14 +139,32 @@ fn decide(shipment: Shipment, tables: Tables, edit balances: Map<Period, Balance
   claim if result is :refused(_, _) { identical(balances, old balances) }
   claim result.is_of(shipment, tables)
 
-  reasons = tariff_problems(shipment, tables)
-  valued = valuation.value(shipment, tables.rates, tables.rules) catch refused {
-    return :refused(refused.reasons + reasons, warning_for(shipment, tables, balances))
+  Lookup { terms, problems } = tables.look_up(shipment)
+  reasons = {
+    valued = valuation.value(shipment, tables.rates, tables.rules)
+    if problems.is_empty() {
+      return :assessed(assess(shipment, valued, terms, tables, edit balances))
+    }
+
+    problems
+  } catch refused {
+    refused.reasons + problems
   }
 
-  if not reasons.is_empty() {
-    return :refused(reasons, warning_for(shipment, tables, balances))
-  }
+  :refused(reasons, warning_for(reasons, terms, shipment.date, tables.quotas, balances))
+}
+
+fn assess(
+  shipment: Shipment,
+  take valued: Valuation,
+  terms: [Terms],
+  tables: Tables,
+  edit balances: Map<Period, Balance>,
+) -> Assessment {
+  proved require valued.is_of(shipment, tables.rates, tables.rules)
+  proved require lookup.are_terms_of(terms, shipment, tables)
+  claim result.is_of(shipment, tables)
+  claim take_turns(result.lines, old balances) and account_for(result.lines, old balances, balances)
 
   var lines = List<AssessedLine>()
   for i, line in shipment.lines {
@@ -170,7 +174,7 @@ fn decide(shipment: Shipment, tables: Tables, edit balances: Map<Period, Balance
     invariant take_turns(lines, old balances) and account_for(lines, old balances, balances)
 
     spec before = balances
-    next = assess_line(line, valued.customs_values[i].amount, shipment.date, tables, edit balances)
+    next = assess_line(line, valued.customs_values[i].amount, terms[i], tables.rules, edit balances)
 
     // This extends the invariant by one more line.
     proof one_after_another(lines, [next], old balances, before, balances)
@@ -179,84 +183,14 @@ fn decide(shipment: Shipment, tables: Tables, edit balances: Map<Period, Balance
 
   total = fraction.sum(lines.map(line => line.assessed.duty.amount))
   duty = Figure(total, tables.rules.roundings.get(:shipment_duty))
-  :assessed(Assessment { valuation: valued, lines, duty })
-}
-
-fn Tables.period_on(self, quota: Str, date: Date) -> read Period? {
-  @quotas[quota].periods.on(date)?.value
-}
-
-fn tariff_problems(shipment: Shipment, tables: Tables) -> List<Reason> {
-  claim every reason in result { is_tariff_problem(reason, shipment, tables) }
-  claim every reason: Reason {
-    if is_tariff_problem(reason, shipment, tables) { result.has(reason) }
-  }
-
-  claim if result.is_empty() {
-    every line in shipment.lines { has_tariff(line, shipment.date, tables) }
-  }
-
-  var reasons = List<Reason>()
-  for i, line in shipment.lines {
-    listed = tables.listings.get(line.code) else {
-      reasons.push(:no_tariff(i + 1, line.code))
-      continue
-    }
-
-    if missing_row(i + 1, line, shipment.date, tables) is some(reason) { reasons.push(reason) }
-    if listed.unit is some(unit) and unit != line.unit {
-      reasons.push(:wrong_unit(i + 1, line.unit, unit))
-    }
-  }
-
-  reasons
-}
-
-// Says which row of the tariffs or the quotas a line lacks, given that its code is known.
-fn missing_row(number: Int, line: Line, date: Date, tables: Tables) -> Reason? {
-  choice = tables.listings[line.code].choose(line.origin, date) catch problem {
-    return match problem {
-      :needs_origin => :no_origin(number, line.code)
-      :no_row => :no_row(number, line.code, line.origin, date)
-    }
-  }
-
-  quota = try choice.in_quota?.terms.quota
-  if tables.period_on(quota, date) is none { :no_period(number, quota, date) } else { none }
-}
-
-fn warning_for(shipment: Shipment, tables: Tables, balances: Map<Period, Balance>) -> Warning {
-  var periods = List<Period>(), has_unknown_goods = shipment.lines.is_empty()
-  for line in shipment.lines {
-    listed = tables.listings.get(line.code) else {
-      has_unknown_goods = true
-      continue
-    }
-
-    choice = listed.choose(line.origin, shipment.date) catch _ {
-      has_unknown_goods = true
-      continue
-    }
-
-    lower = choice.in_quota?.terms else continue
-    period = tables.period_on(lower.quota, shipment.date) else continue
-    if balances[period].remaining > 0 { periods.push_unique(period) }
-  }
-
-  may_need_others = has_unknown_goods and tables.quotas.any((_, quota) => {
-    quota.periods.on(shipment.date)?.value is some(period)
-      and balances[period].remaining > 0
-      and not periods.has(period)
-  })
-
-  Warning { periods, may_need_others }
+  Assessment { valuation: valued, lines, duty }
 }
 
 fn assess_line(
   line: Line,
   value: Fraction,
-  date: Date,
-  tables: Tables,
+  terms: Terms,
+  rules: Rules,
   edit balances: Map<Period, Balance>,
 ) -> AssessedLine {
   claim take_turns([result], old balances) and account_for([result], old balances, balances)
@@ -264,36 +198,29 @@ fn assess_line(
   // However the line is split, all of it is charged, and none of it twice.
   claim result.assessed.charges.sum(part => Int(part.quantity)) == Int(line.quantity)
   claim sharing.adds_back(result.assessed.values, value)
-  claim result.is_of(line, date, tables) and result.assessed.is_on(value, tables.rules)
-
-  listed = tables.listings[line.code]
-  choice = listed.choose(line.origin, date) catch _ { panic("a line with no tariff is refused") }
-  scopes: Scopes? = if listed.has_scopes() {
-    Scopes { ordinary: choice.ordinary.scope, in_quota: choice.in_quota?.scope }
-  } else {
-    none
+  claim result.assessed.is_on(value, rules)
+  claim every date: Date, tables: Tables {
+    if terms.are_of(line, date, tables) { result.is_of(line, date, tables) }
   }
 
-  whole = Portion { tariff: choice.ordinary.terms, quantity: line.quantity }
-  ordinary = line_duty.assess([whole], value, tables.rules)
-  lower = choice.in_quota?.terms else return AssessedLine {
+  whole = Portion { tariff: terms.ordinary, quantity: line.quantity }
+  ordinary = line_duty.assess([whole], value, rules)
+  in_quota = terms.in_quota else return AssessedLine {
     assessed: ordinary,
-    scopes,
+    scopes: terms.scopes,
     quota_use: none,
     duty_without_quota: none,
   }
 
-  period = tables.period_on(lower.quota, date) else panic("a line with no period is refused")
-  edit balance = balances[period]
+  edit balance = balances[in_quota.period]
   available = balance.remaining
   draw = balance.draw(line.quantity)
-  assessed =
-    line_duty.assess(line_duty.split(draw, lower.tariff, whole.tariff), value, tables.rules)
+  assessed = line_duty.assess(line_duty.split(draw, in_quota.tariff, terms.ordinary), value, rules)
   is_dearer = assessed.duty.amount.compare(ordinary.duty.amount) > 0
   AssessedLine {
     assessed,
-    scopes,
-    quota_use: QuotaUse { period, available, draw },
+    scopes: terms.scopes,
+    quota_use: QuotaUse { period: in_quota.period, available, draw },
     duty_without_quota: if is_dearer { ordinary.duty.amount } else { none },
   }
 }

@@ -5,9 +5,10 @@
 import cli
 import io
 import system
-import ./estimate { Estimate, Outcome, Tables }
+import ./estimate { Estimate, Outcome }
 import ./exchange
 import ./listing
+import ./lookup { Tables }
 import ./mistake { Mistake }
 import ./quota { QuotaTable }
 import ./report

@@ -7,7 +7,7 @@ spec fn Outcome.is_of(self, shipment: Shipment, tables: Tables) -> Bool {
 
   match self {
     :assessed(found) => valuation.has_rates(shipment, tables.rates)
-      and (every line in shipment.lines { has_tariff(line, shipment.date, tables) })
+      and (every line in shipment.lines { lookup.has_tariff(line, shipment.date, tables) })
       and found.is_of(shipment, tables)
     :refused(reasons, _) => not reasons.is_empty()
       and (shipment.lines.is_empty()
@@ -15,7 +15,7 @@ spec fn Outcome.is_of(self, shipment: Shipment, tables: Tables) -> Bool {
       and name_line_problems(reasons, shipment, tables)
       and every reason in reasons {
         valuation.is_obstacle(reason, shipment, tables.rates, tables.rules)
-          or is_tariff_problem(reason, shipment, tables)
+          or lookup.is_tariff_problem(reason, shipment, tables)
       }
   }
 }
@@ -25,56 +25,9 @@ spec fn Outcome.is_of(self, shipment: Shipment, tables: Tables) -> Bool {
 spec fn name_line_problems(reasons: [Reason], shipment: Shipment, tables: Tables) -> Bool {
   every reason: Reason {
     if valuation.is_weight_problem(reason, shipment)
-        or is_tariff_problem(reason, shipment, tables) {
+        or lookup.is_tariff_problem(reason, shipment, tables) {
       reasons.has(reason)
     }
-  }
-}
-
-spec fn period_covering(tables: Tables, quota: Str, date: Date) -> Period? {
-  tables.quotas.get(quota)?.periods.covering(date)?.value
-}
-
-spec fn has_tariff(line: Line, date: Date, tables: Tables) -> Bool {
-  tables.listings.get(line.code) is some(listed)
-    and not listed.lacks_origin(line.origin, date)
-    and listed.applying(line.origin, date) is some(choice)
-    and (listed.unit is none or listed.unit == line.unit)
-    and if choice.in_quota is some(lower) {
-      period_covering(tables, lower.terms.quota, date) is not none
-    } else {
-      true
-    }
-}
-
-spec fn is_tariff_problem(reason: Reason, shipment: Shipment, tables: Tables) -> Bool {
-  lines = shipment.lines
-  listings = tables.listings
-  match reason {
-    :no_tariff(number, code) =>
-      lines.get(number - 1) is some(line) and line.code == code and not listings.has(code)
-    :no_origin(number, code) => lines.get(number - 1) is some(line)
-      and line.code == code
-      and listings.get(code) is some(listed)
-      and listed.lacks_origin(line.origin, shipment.date)
-    :no_row(number, code, origin, date) => lines.get(number - 1) is some(line)
-      and line.code == code
-      and line.origin == origin
-      and date == shipment.date
-      and listings.get(code) is some(listed)
-      and not listed.lacks_origin(origin, date)
-      and listed.applying(origin, date) is none
-    :no_period(number, quota, date) => lines.get(number - 1) is some(line)
-      and date == shipment.date
-      and listings.get(line.code) is some(listed)
-      and not listed.lacks_origin(line.origin, date)
-      and listed.applying(line.origin, date)?.in_quota?.terms.quota == quota
-      and period_covering(tables, quota, date) is none
-    :wrong_unit(number, unit, needed) => lines.get(number - 1) is some(line)
-      and line.unit == unit
-      and unit != needed
-      and listings.get(line.code)?.unit == needed
-    else => false
   }
 }
 
@@ -112,7 +65,7 @@ spec fn AssessedLine.is_of(self, line: Line, date: Date, tables: Tables) -> Bool
   inside = min(Int(line.quantity), Int(used.available))
   over = Int(line.quantity) - inside
   first_over = if inside > 0 { 1 } else { 0 }
-  used.period == period_covering(tables, lower.quota, date)
+  used.period == lookup.period_covering(tables, lower.quota, date)
     and Int(used.draw.inside) == inside
     and Int(used.draw.over) == over
     and first_over <= parts.size

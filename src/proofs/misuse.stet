@@ -72,7 +72,7 @@ proof fn own_period(
   tables: Tables,
   balances: Map<Period, Balance>,
 ) {
-  require found.is_of(line, date, tables), has_tariff(line, date, tables)
+  require found.is_of(line, date, tables), lookup.has_tariff(line, date, tables)
   require quota.agree(tables.quotas, balances), listing.match_quotas(tables.listings, tables.quotas)
   claim found.draws_own_period(line, date, balances)
 }

@@ -1,36 +1,16 @@
 // Estimates a batch of shipments in order of import date, which is the order that they get quota
 // in.
-part doubt, proofs/estimate, proofs/ledger, proofs/misuse
+part doubt, proofs/estimate, proofs/misuse
 
 import time { Date }
-import ./exchange { Rates }
-import ./fraction { Fraction }
-import ./line_duty { LineDuty, Portion }
-import ./listing { Listing, Scope }
-import ./lookup { Lookup, Scopes, Tables, Terms }
-import ./quantity { Quantity }
-import ./quota { Quota, Draw, Period, Balance }
-import ./refusal { Reason, Refused }
-import ./rounding { Figure }
-import ./rulebook { Rules }
-import ./sharing
+import ./assessment { AssessedLine, Assessment }
+import ./listing
+import ./lookup { Lookup, Tables, Terms }
+import ./proofs/ledger { account_for, inside, left, one_after_another, over, take_turns }
+import ./quota { Balance, Period, Quota }
+import ./refusal { Reason }
 import ./shipment { Line, Shipment }
-import ./tariff { Charges, Tariff }
-import ./valuation { Valuation }
-
-// What a line got of its quota. `available` is what was left just before.
-pub data QuotaUse { period: Period, available: Quantity, draw: Draw }
-
-// `scopes` is only given where some row of the code has one. `duty_without_quota` is only given
-// where it's less, and so the quota was no help.
-pub data AssessedLine {
-  assessed: LineDuty,
-  scopes: Scopes?,
-  quota_use: QuotaUse?,
-  duty_without_quota: Fraction?,
-}
-
-pub data Assessment { valuation: Valuation, lines: List<AssessedLine>, duty: Figure }
+import ./valuation
 
 pub type Outcome = assessed(Assessment) | refused(reasons: List<Reason>, warning: Warning)
 
@@ -143,7 +123,7 @@ fn decide(shipment: Shipment, tables: Tables, edit balances: Map<Period, Balance
   reasons = {
     valued = valuation.value(shipment, tables.rates, tables.rules)
     if problems.is_empty() {
-      return :assessed(assess(shipment, valued, terms, tables, edit balances))
+      return :assessed(assessment.assess(shipment, valued, terms, tables, edit balances))
     }
 
     problems
@@ -152,75 +132,4 @@ fn decide(shipment: Shipment, tables: Tables, edit balances: Map<Period, Balance
   }
 
   :refused(reasons, warning_for(reasons, terms, shipment.date, tables.quotas, balances))
-}
-
-fn assess(
-  shipment: Shipment,
-  take valued: Valuation,
-  terms: [Terms],
-  tables: Tables,
-  edit balances: Map<Period, Balance>,
-) -> Assessment {
-  proved require valued.is_of(shipment, tables.rates, tables.rules)
-  proved require lookup.are_terms_of(terms, shipment, tables)
-  claim result.is_of(shipment, tables)
-  claim take_turns(result.lines, old balances) and account_for(result.lines, old balances, balances)
-
-  var lines = List<AssessedLine>()
-  for i, line in shipment.lines {
-    invariant lines.size == i
-
-    // The lines so far explain every change to the balances.
-    invariant take_turns(lines, old balances) and account_for(lines, old balances, balances)
-
-    spec before = balances
-    next = assess_line(line, valued.customs_values[i].amount, terms[i], tables.rules, edit balances)
-
-    // This extends the invariant by one more line.
-    proof one_after_another(lines, [next], old balances, before, balances)
-    lines.push(next)
-  }
-
-  total = fraction.sum(lines.map(line => line.assessed.duty.amount))
-  duty = Figure(total, tables.rules.roundings.get(:shipment_duty))
-  Assessment { valuation: valued, lines, duty }
-}
-
-fn assess_line(
-  line: Line,
-  value: Fraction,
-  terms: Terms,
-  rules: Rules,
-  edit balances: Map<Period, Balance>,
-) -> AssessedLine {
-  claim take_turns([result], old balances) and account_for([result], old balances, balances)
-
-  // However the line is split, all of it is charged, and none of it twice.
-  claim result.assessed.charges.sum(part => Int(part.quantity)) == Int(line.quantity)
-  claim sharing.adds_back(result.assessed.values, value)
-  claim result.assessed.is_on(value, rules)
-  claim every date: Date, tables: Tables {
-    if terms.are_of(line, date, tables) { result.is_of(line, date, tables) }
-  }
-
-  whole = Portion { tariff: terms.ordinary, quantity: line.quantity }
-  ordinary = line_duty.assess([whole], value, rules)
-  in_quota = terms.in_quota else return AssessedLine {
-    assessed: ordinary,
-    scopes: terms.scopes,
-    quota_use: none,
-    duty_without_quota: none,
-  }
-
-  edit balance = balances[in_quota.period]
-  available = balance.remaining
-  draw = balance.draw(line.quantity)
-  assessed = line_duty.assess(line_duty.split(draw, in_quota.tariff, terms.ordinary), value, rules)
-  is_dearer = assessed.duty.amount.compare(ordinary.duty.amount) > 0
-  AssessedLine {
-    assessed,
-    scopes: terms.scopes,
-    quota_use: QuotaUse { period: in_quota.period, available, draw },
-    duty_without_quota: if is_dearer { ordinary.duty.amount } else { none },
-  }
 }

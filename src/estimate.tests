@@ -1,5 +1,7 @@
 import ./helpers { shipments_of, undated }
 import ./working
+import ./rulebook
+import ./exchange
 
 // Each kilogram is worth 1. Cheese and curd share a quota of 100 kg, inside which they pay 10% and
 // not 50%. Whey has a quota that costs more than it saves.

@@ -1,7 +1,8 @@
 // Prints the arithmetic behind one shipment's duty. Every result here was worked out earlier, and
 // is only being shown.
 import printf
-import ./estimate { AssessedLine, Assessment, Outcome }
+import ./assessment { AssessedLine, Assessment }
+import ./estimate { Outcome }
 import ./exchange { Conversion, Rate }
 import ./fraction { Fraction }
 import ./line_duty

@@ -1,17 +1,11 @@
-// The terms in which estimate.stet's claims tie the quotas' balances to the lines that were
-// charged. Nothing here runs. `AssessedLine.is_of` ties a line's draw to the tariffs that it pays.
-part of estimate
-
-spec fn Outcome.lines(self) -> [AssessedLine] {
-  if self is :assessed(found) { found.lines } else { [] }
-}
-
-spec fn all_lines(outcomes: [(Shipment, Outcome)]) -> [AssessedLine] {
-  outcomes.flat_map(pair => pair.1.lines())
-}
+// The terms in which the claims tie the quotas' balances to the lines that were charged.
+// `AssessedLine.is_of` ties a line's draw to the tariffs that it pays.
+import ../assessment { AssessedLine }
+import ../quantity { Quantity }
+import ../quota { Balance, Period }
 
 // How much of these lines is charged at a quota's tariff, out of this period.
-spec fn inside(lines: [AssessedLine], period: Period) -> Int {
+pub spec fn inside(lines: [AssessedLine], period: Period) -> Int {
   claim result >= 0
 
   lines.sum(line => if line.quota_use is some(used) and used.period == period {
@@ -22,7 +16,7 @@ spec fn inside(lines: [AssessedLine], period: Period) -> Int {
 }
 
 // How much of these lines asked for this period of a quota, and is charged at the ordinary tariff.
-spec fn over(lines: [AssessedLine], period: Period) -> Int {
+pub spec fn over(lines: [AssessedLine], period: Period) -> Int {
   claim result >= 0
 
   lines.sum(line => if line.quota_use is some(used) and used.period == period {
@@ -32,7 +26,7 @@ spec fn over(lines: [AssessedLine], period: Period) -> Int {
   })
 }
 
-spec fn left(balances: Map<Period, Balance>, period: Period) -> Int {
+pub spec fn left(balances: Map<Period, Balance>, period: Period) -> Int {
   if balances.get(period) is some(balance) { Int(balance.remaining) } else { 0 }
 }
 
@@ -42,7 +36,7 @@ spec fn opening(balances: Map<Period, Balance>, period: Period) -> Quantity? {
 
 // Whether these lines, and nothing else, took the balances from `before` to `after`, and none of
 // them went over a period that has anything left.
-spec fn account_for(
+pub spec fn account_for(
   lines: [AssessedLine],
   before: Map<Period, Balance>,
   after: Map<Period, Balance>,
@@ -55,7 +49,7 @@ spec fn account_for(
 }
 
 // Whether each line was offered just what the lines before it had left of its period.
-spec fn take_turns(lines: [AssessedLine], before: Map<Period, Balance>) -> Bool {
+pub spec fn take_turns(lines: [AssessedLine], before: Map<Period, Balance>) -> Bool {
   every i, line in lines {
     if line.quota_use is some(used) {
       Int(used.available) == left(before, used.period) - inside(lines[..i], used.period)
@@ -63,7 +57,7 @@ spec fn take_turns(lines: [AssessedLine], before: Map<Period, Balance>) -> Bool 
   }
 }
 
-proof fn one_after_another(
+pub proof fn one_after_another(
   first: [AssessedLine],
   second: [AssessedLine],
   start: Map<Period, Balance>,

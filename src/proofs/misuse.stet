@@ -12,25 +12,25 @@ spec fn Outcome.uses_own_rows(
 
   every i, found in @lines() {
     shipment.lines.get(i) is some(line)
-      and found.pays_own_tariffs(line, shipment.date, tables)
-      and found.draws_own_period(line, shipment.date, balances)
+      and pays_own_tariffs(found, line, shipment.date, tables)
+      and draws_own_period(found, line, shipment.date, balances)
   }
 }
 
-spec fn AssessedLine.pays_own_tariffs(self, line: Line, date: Date, tables: Tables) -> Bool {
+spec fn pays_own_tariffs(found: AssessedLine, line: Line, date: Date, tables: Tables) -> Bool {
   tables.listings.get(line.code) is some(listed)
-    and every part in @assessed.charges { listed.offers(part.tariff, line.origin, date) }
+    and every part in found.assessed.charges { listed.offers(part.tariff, line.origin, date) }
 }
 
 // Whether any period that the line drew on is in the line's unit, and is the only one of its quota
 // that covers the date.
-spec fn AssessedLine.draws_own_period(
-  self,
+spec fn draws_own_period(
+  found: AssessedLine,
   line: Line,
   date: Date,
   balances: Map<Period, Balance>,
 ) -> Bool {
-  used = @quota_use else return true
+  used = found.quota_use else return true
   balances.get(used.period)?.unit == line.unit and every period, _ in balances {
     if period.quota == used.period.quota { period.days.covers(date) == (period == used.period) }
   }
@@ -48,13 +48,13 @@ proof fn no_misuse(
 
   :assessed(found) = outcome else return
   prove every i, line in shipment.lines {
-    found.lines[i].pays_own_tariffs(line, shipment.date, tables)
+    pays_own_tariffs(found.lines[i], line, shipment.date, tables)
   } by {
     own_tariffs(found.lines[i], line, shipment.date, tables)
   }
 
   prove every i, line in shipment.lines {
-    found.lines[i].draws_own_period(line, shipment.date, balances)
+    draws_own_period(found.lines[i], line, shipment.date, balances)
   } by {
     own_period(found.lines[i], line, shipment.date, tables, balances)
   }
@@ -62,7 +62,7 @@ proof fn no_misuse(
 
 proof fn own_tariffs(found: AssessedLine, line: Line, date: Date, tables: Tables) {
   require found.is_of(line, date, tables)
-  claim found.pays_own_tariffs(line, date, tables)
+  claim pays_own_tariffs(found, line, date, tables)
 }
 
 proof fn own_period(
@@ -74,5 +74,5 @@ proof fn own_period(
 ) {
   require found.is_of(line, date, tables), lookup.has_tariff(line, date, tables)
   require quota.agree(tables.quotas, balances), listing.match_quotas(tables.listings, tables.quotas)
-  claim found.draws_own_period(line, date, balances)
+  claim draws_own_period(found, line, date, balances)
 }

@@ -1,4 +1,4 @@
-// The days for which a tariff row or a quota's balance holds.
+// The days for which a tariff row, a quota's balance or an exchange rate holds.
 import time { Date }
 import ./sheet { Row }
 
@@ -16,11 +16,17 @@ pub spec fn Days.covers(self, date: Date) -> Bool {
   (@first else date) <= date <= (@last else date)
 }
 
+pub fn Days.include(self, date: Date) -> Bool {
+  claim result == @covers(date)
+
+  not @ends_before(date) and not @starts_after(date)
+}
+
 pub fn Days.is_dated(self) -> Bool { @first is not none or @last is not none }
 
 pub fn Days.ends_before(self, day: Date?) -> Bool { is_before(@last, day) }
 
-pub fn Days.starts_after(self, day: Date?) -> Bool { is_before(day, @first) }
+fn Days.starts_after(self, day: Date?) -> Bool { is_before(day, @first) }
 
 // Returns the days that are in both, if there are any.
 pub fn Days.shared_with(self, other: Days) -> Days? {

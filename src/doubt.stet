@@ -67,8 +67,7 @@ fn Doubts.include(self, period: Period) -> Bool {
   claim result
     == (@periods.has(period) or any date: Date { @dates.has(date) and period.days.covers(date) })
 
-  @periods.has(period)
-    or @dates.any(date => not period.days.ends_before(date) and not period.days.starts_after(date))
+  @periods.has(period) or @dates.any(date => period.days.include(date))
 }
 
 spec fn draw_on(lines: [AssessedLine], period: Period) -> Bool {

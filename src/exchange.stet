@@ -1,42 +1,39 @@
 // Dated exchange rates, and conversion into the duty currency.
 import csv
 import time { Date }
+import ./days
 import ./fraction { Fraction }
 import ./rounding { Figure, Rounding }
-import ./sheet { Name, Row }
+import ./sheet { Name }
+import ./timeline { Dated, Timeline }
 
 pub data Money { amount: Fraction, currency: Text }
 
 type Price = Fraction where not it.is_zero(), "must be above 0"
 
-// From the first day to the last, both included, 1 of `base` is worth `rate` of `quote`.
-pub data Rate { first_day: Date, last_day: Date, base: Name, quote: Name, rate: Price }
+// 1 of `base` is worth `price` of `quote`.
+pub data Rate { base: Text, quote: Text, price: Price }
 
-Rate is csv.Csv
+// Each foreign currency has a timeline, so there's never a choice of rate for a day.
+pub type Rates { pub readonly duty_currency: Text, by_currency: Map<Text, Timeline<Rate>> }
+  claim every currency, rates in @by_currency { are_sound(rates, currency, @duty_currency) }
 
-// `by_currency` has each foreign currency's rates, in order of date.
-pub type Rates { pub readonly duty_currency: Text, by_currency: Map<Text, List<Rate>> }
-  // Each rate is between its currency and the duty currency, one way round or the other.
-  claim every currency, rates in @by_currency {
-    every rate in rates { rate.is_between(currency, @duty_currency) }
+// Whether each rate is between the two currencies, one way round or the other, and has both of its
+// days, so that it can't be used for ever.
+spec fn are_sound(rates: Timeline<Rate>, currency: Str, duty_currency: Str) -> Bool {
+  every rate in rates.entries {
+    rate.value.is_between(currency, duty_currency)
+      and rate.days.first is not none
+      and rate.days.last is not none
   }
-
-  // No day has two rates for one currency, so there's never a choice of rate.
-  claim every _, rates in @by_currency { are_in_sequence(rates) }
+}
 
 spec fn Rate.is_between(self, one: Str, other: Str) -> Bool {
   (@base == one and @quote == other) or (@base == other and @quote == one)
 }
 
-spec fn are_in_sequence(rates: [Rate]) -> Bool {
-  every i, rate in rates {
-    rate.first_day <= rate.last_day
-      and every earlier in 0..i { rates[earlier].last_day < rate.first_day }
-  }
-}
-
 // Money that's already in the duty currency has no rate, and isn't rounded.
-pub data Conversion { original: Money, rate: Rate?, value: Figure }
+pub data Conversion { original: Money, rate: Dated<Rate>?, value: Figure }
 
 // Says why there's no rate, by the days on either side of the gap.
 pub data NoRate { currency: Text, date: Date, last_covered: Date?, next_covered: Date? }
@@ -51,39 +48,44 @@ pub NoRate is Shown {
   }
 }
 
+// Unlike a tariff or a quota, a rate can't leave either day blank.
+data Entry { first_day: Date, last_day: Date, base: Name, quote: Name, rate: Price }
+
+Entry is csv.Csv
+
 pub fn read(text: Str, duty_currency: Str) -> Rates {
   claim if succeeds { result.duty_currency == duty_currency }
 
-  var rows = sheet.rows<Rate>(text), by_currency = Map<Text, List<Rate>>()
+  // Of two rates that overlap, the one that starts later is blamed, wherever it is in the file.
+  var rows = sheet.rows<Entry>(text), by_currency = Map<Text, Timeline<Rate>>()
   rows.sort_by(row => row.cells.first_day)
   for row in rows {
-    invariant every currency, rates in by_currency {
-      are_in_sequence(rates) and every rate in rates { rate.is_between(currency, duty_currency) }
-    }
+    invariant every currency, rates in by_currency { are_sound(rates, currency, duty_currency) }
 
-    rate = row.cells
-    if rate.last_day < rate.first_day { fail row.mistake("last_day is before first_day") }
-    if (rate.base == duty_currency) == (rate.quote == duty_currency) {
+    Entry { first_day, last_day, base, quote, rate: price } = row.cells
+    when = days.in_row(row, first_day, last_day)
+    if (base == duty_currency) == (quote == duty_currency) {
       fail row.mistake("either base or quote has to be the duty currency, {duty_currency}")
     }
 
-    currency = if rate.base == duty_currency { rate.quote[..] } else { rate.base[..] }
-    edit earlier = by_currency.get_or_insert(currency, [])
-    if earlier.last() is some(previous) and previous.last_day >= rate.first_day {
-      fail row.mistake("another rate for {currency} also covers {rate.first_day}")
+    currency = if base == duty_currency { quote[..] } else { base[..] }
+    edit rates = by_currency.get_or_insert(currency, Timeline())
+    if rates.overlap(when) is not none {
+      fail row.mistake("another rate for {currency} also covers {first_day}")
     }
 
-    earlier.push(rate)
+    rates.add(when, Rate { base, quote, price })
   }
 
   Rates { duty_currency, by_currency }
 }
 
-spec fn Rates.listed(self, currency: Str) -> [Rate] { @by_currency.get(currency) else [] }
+spec fn Rates.listed(self, currency: Str) -> [Dated<Rate>] {
+  @by_currency.get(currency)?.entries else []
+}
 
 pub spec fn Rates.covers(self, currency: Str, date: Date) -> Bool {
-  currency == @duty_currency
-    or @listed(currency).any(rate => rate.first_day <= date <= rate.last_day)
+  currency == @duty_currency or @listed(currency).any(rate => rate.days.covers(date))
 }
 
 // Whether this is `money` in the duty currency, at the rate that covers `date`.
@@ -102,8 +104,8 @@ pub spec fn Conversion.is_of(
     } else {
       @rate is some(rate)
         and rates.listed(money.currency).has(rate)
-        and rate.first_day <= date <= rate.last_day
-        and is_converted(@value.exact, money, rate)
+        and rate.days.covers(date)
+        and is_converted(@value.exact, money, rate.value)
         and @value.follows(rounding)
     }
 }
@@ -117,22 +119,20 @@ pub fn Rates.convert(self, money: Money, date: Date, rounding: Rounding?) -> Con
     return Conversion { original: money, rate: none, value: Figure(money.amount, none) }
   }
 
-  rates: [Rate] = @by_currency.get(money.currency) else []
-  rate = rates.first_where(each => each.first_day <= date and date <= each.last_day)
-    else fail NoRate {
-      currency: money.currency,
-      date,
-      last_covered: rates.last_where(each => each.last_day < date)?.last_day,
-      next_covered: rates.first_where(each => each.first_day > date)?.first_day,
-    }
-
-  exact = if rate.base == money.currency {
-    money.amount.times(rate.rate)
-  } else {
-    money.amount.divided_by(rate.rate)
+  rates = @by_currency.get(money.currency)
+  dated = rates?.on(date) else {
+    (last_covered, next_covered) = rates?.days_around(date) else (none, none)
+    fail NoRate { currency: money.currency, date, last_covered, next_covered }
   }
 
-  Conversion { original: money, rate, value: Figure(exact, rounding) }
+  rate = dated.value
+  exact = if rate.base == money.currency {
+    money.amount.times(rate.price)
+  } else {
+    money.amount.divided_by(rate.price)
+  }
+
+  Conversion { original: money, rate: dated, value: Figure(exact, rounding) }
 }
 
 // Whether the amount in the quote currency is the rate times the amount in the base currency.
@@ -143,5 +143,5 @@ spec fn is_converted(converted: Fraction, money: Money, rate: Rate) -> Bool {
     (converted, money.amount)
   }
 
-  quote.is_ratio(base.top() * rate.rate.top(), base.bottom() * rate.rate.bottom())
+  quote.is_ratio(base.top() * rate.price.top(), base.bottom() * rate.price.bottom())
 }

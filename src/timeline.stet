@@ -25,7 +25,13 @@ pub fn Timeline.on(self, date: Date) -> read Dated<T>? {
   }
 
   entry = try @entries.get(@count_before(date))
-  if entry.days.starts_after(date) { none } else { entry }
+  if entry.days.include(date) { entry } else { none }
+}
+
+// For a date that has no value, returns the nearest days before and after it that have one.
+pub fn Timeline.days_around(self, date: Date) -> (Date?, Date?) {
+  next = @count_before(date)
+  (@entries.get(next - 1)?.days.last, @entries.get(next)?.days.first)
 }
 
 // Returns the earliest stretch of these days that already has a value.

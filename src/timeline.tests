@@ -23,4 +23,11 @@ test "a timeline agrees with a calendar that has a slot for each day" (
 
     for day in 1..=12 { expect timeline.on(january(day))?.value == slots.get(day) }
   }
+
+  for day in 1..=12 {
+    if slots.has(day) { continue }
+    taken = slots.keys().map(slot => january(slot))
+    (earlier, later) = (taken.filter(date => date.day < day), taken.filter(date => date.day > day))
+    expect timeline.days_around(january(day)) == (earlier.max(), later.min())
+  }
 }

@@ -11,6 +11,7 @@ import ./rounding { Figure }
 import ./sharing { Share }
 import ./shipment { Line, Shipment }
 import ./tariff { Charges }
+import ./timeline { Dated }
 import ./valuation { Spread, Valuation }
 
 const label_width = 15
@@ -52,10 +53,9 @@ pub fn show(shipment: Shipment, outcome: Outcome) -> Text {
 
 fn Page.add_assessment(edit self, shipment: Shipment, assessment: Assessment) {
   valued = assessment.valuation
-  for rate in rates_used(valued) {
-    @line(
-      "  Rate: 1 {rate.base} = {rate.rate} {rate.quote}, from {rate.first_day} to {rate.last_day}"
-    )
+  for dated in rates_used(valued) {
+    Rate { base, quote, price } = dated.value
+    @line("  Rate: 1 {base} = {price} {quote}{dated.days.phrase(", ")}")
   }
 
   if valued.freight is some(spread) {
@@ -83,8 +83,8 @@ fn Page.add_assessment(edit self, shipment: Shipment, assessment: Assessment) {
   @line("  Shipment duty, the sum of its lines: {figure(assessment.duty)}")
 }
 
-fn rates_used(valued: Valuation) -> List<Rate> {
-  var rates = List<Rate>()
+fn rates_used(valued: Valuation) -> List<Dated<Rate>> {
+  var rates = List<Dated<Rate>>()
   for goods in valued.goods {
     if goods.rate is some(rate) { rates.push_unique(rate) }
   }
@@ -152,9 +152,9 @@ fn described(scope: Scope) -> Text {
 
 fn converted(conversion: Conversion) -> Text {
   original = "{money(conversion.original.amount)} {conversion.original.currency}"
-  rate = conversion.rate else return original
+  rate = conversion.rate?.value else return original
   operator = if rate.base == conversion.original.currency { "×" } else { "÷" }
-  "{original} {operator} {rate.rate} = {figure(conversion.value)}"
+  "{original} {operator} {rate.price} = {figure(conversion.value)}"
 }
 
 fn added(terms: [Text], total: Figure) -> Text {

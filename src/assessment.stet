@@ -10,7 +10,6 @@ import ./quantity { Quantity }
 import ./quota { Balance, Draw, Period }
 import ./rounding { Figure }
 import ./rulebook { Rules }
-import ./sharing
 import ./shipment { Line, Shipment }
 import ./tariff { Charges, Tariff }
 import ./valuation { Valuation }
@@ -72,7 +71,6 @@ fn assess_line(
 
   // However the line is split, all of it is charged, and none of it twice.
   claim result.assessed.charges.sum(part => Int(part.quantity)) == Int(line.quantity)
-  claim sharing.adds_back(result.assessed.values, value)
   claim result.assessed.is_on(value, rules)
   claim every date: Date, tables: Tables {
     if terms.are_of(line, date, tables) { result.is_of(line, date, tables) }

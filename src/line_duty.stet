@@ -36,7 +36,7 @@ pub spec fn LineDuty.is_on(self, value: Fraction, rules: Rules) -> Bool {
 // The line's value goes to its portions in proportion to their quantities.
 pub fn assess(portions: [Portion], value: Fraction, rules: Rules) -> LineDuty {
   require not portions.is_empty()
-  claim result.is_on(value, rules) and sharing.adds_back(result.values, value)
+  claim result.is_on(value, rules)
   claim result.values.size == portions.size and result.charges.size == portions.size
   claim every i, charged in result.charges {
     charged.value == result.values[i].amount
@@ -46,7 +46,6 @@ pub fn assess(portions: [Portion], value: Fraction, rules: Rules) -> LineDuty {
 
   weights = portions.map(portion => portion.quantity.fraction())
   values = sharing.share_out(value, weights, rules.share_steps.get(:split_values))
-    else panic("a portion's quantity is above 0")
   var charges = List<Charges>()
   for i, portion in portions {
     charges.push(

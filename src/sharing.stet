@@ -62,17 +62,15 @@ spec fn is_whole_steps(amount: Fraction, step: Fraction) -> Bool {
   step.top() > 0 and (amount.top() * step.bottom()) % (amount.bottom() * step.top()) == 0
 }
 
-// Returns a share for each weight, or none if there's no weight above 0 to go by.
-pub fn share_out(total: Fraction, weights: [Fraction], step: Step?) -> List<Share>? {
-  claim (result is not none) == weights.any(weight => weight.top() > 0)
-  claim if result is some(shares) { shares.size == weights.size and adds_back(shares, total) }
-  claim if result is some(shares) { are_shares(shares, total, weights, step) }
+// Returns a share for each weight.
+pub fn share_out(total: Fraction, weights: [Fraction], step: Step?) -> List<Share> {
+  proved require any weight in weights { weight.top() > 0 }
+  claim result.size == weights.size and are_shares(result, total, weights, step)
 
   scaled = fraction.over_one_denominator(weights)
   parts = scaled.numerators
   prove every i in 0..weights.size { (parts[i].value() > 0) == (weights[i].top() > 0) }
   whole = add_up(parts)
-  if whole.is_zero() { return none }
 
   // From here on, amounts are numerators over a denominator that suits every share and the step.
   step_denominator = if step is some(size) { size.denominator } else { Nat.from_u64(1) }

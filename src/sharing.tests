@@ -1,8 +1,8 @@
 import ./helpers { number }
 
-fn shares_of(total: Str, weights: Str, step: Str? = none) -> Text? {
+fn shares_of(total: Str, weights: Str, step: Str? = none) -> Text {
   size = step.map(text => Step.of(number(text)) else panic("that's a step"))
-  shares = try share_out(number(total), weights.words().map(word => number(word)), size)
+  shares = share_out(number(total), weights.words().map(word => number(word)), size)
   shares.map(share => "{share.amount}").join(" ")
 }
 
@@ -22,10 +22,6 @@ test "a total that isn't a whole number of steps still adds back" {
   expect shares_of("0.004", "1 3", step: "0.01") == "0 0.004"
 }
 
-test "there's nothing to go by without a weight above 0" {
-  expect shares_of("100", each("", "0", "0 0")) is none
-}
-
 test "a share is its weight's proportion, to within less than a step" (
   cents: u16,
   thirds: List<u8>,
@@ -34,7 +30,9 @@ test "a share is its weight's proportion, to within less than a step" (
   set_time_limit(120s)
   (total, step) = (Fraction(cents, 100), Fraction(u64(step_cents) + 1, 100))
   weights = thirds.map(count => Fraction(count, 3))
-  shares = share_out(total, weights, Step.of(step)) else return
+  if weights.all(weight => weight.is_zero()) { return }
+
+  shares = share_out(total, weights, Step.of(step))
   for i, share in shares {
     expect share.exact.times(fraction.sum(weights)).compare(total.times(weights[i])) == 0
     expect share.amount.compare(share.exact.plus(step)) < 0

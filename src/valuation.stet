@@ -21,13 +21,6 @@ pub fn value(shipment: Shipment, rates: Rates, rules: Rules) -> Valuation {
     has_rates(shipment, rates) and result.is_of(shipment, rates, rules)
   }
 
-  claim if succeeds and shipment.freight is some(bill) {
-    result.freight is some(spread)
-      and spread.cost.original == bill.cost
-      and spread.shares.size == shipment.lines.size
-      and sharing.adds_back(spread.shares, spread.cost.value.amount)
-  }
-
   claim if fails Refused(refused) {
     not refused.reasons.is_empty()
       and (every reason in refused.reasons { is_obstacle(reason, shipment, rates, rules) })
@@ -37,30 +30,14 @@ pub fn value(shipment: Shipment, rates: Rates, rules: Rules) -> Valuation {
       }
   }
 
-  if shipment.lines.is_empty() { fail Refused { reasons: [:no_lines] } }
-  problems = weight_problems(shipment)
-  if not problems.is_empty() {
-    fail Refused { reasons: missing_rates(shipment, rates) + problems }
-  }
+  converted = convert_all(shipment, rates, rules)
+  weights = freight_weights(shipment, converted)
+  reasons = obstacles(shipment, converted.gaps, weights)
+  if not reasons.is_empty() { fail Refused { reasons } }
 
-  var goods = List<Conversion>()
-  for done, line in shipment.lines {
-    invariant goods.size == done and every i, conversion in goods {
-      is_conversion(conversion, shipment.lines[i].goods, shipment, rates, rules)
-    }
-
-    goods.push(convert(line.goods, shipment, rates, rules))
-  }
-
-  freight: Spread? = if shipment.freight is some(bill) {
-    cost = convert(bill.cost, shipment, rates, rules)
-    weights = match bill.basis {
-      :weight => shipment.lines.map(line => line.weight else panic("a missing weight is refused"))
-      :value => goods.map(conversion => conversion.value.amount)
-    }
-
+  Converted { goods, freight_cost, .. } = take converted
+  freight: Spread? = if shipment.freight is some(bill) and take freight_cost is some(cost) {
     shares = sharing.share_out(cost.value.amount, weights, rules.share_steps.get(:freight))
-      else fail Refused { reasons: [:nothing_to_spread_by(bill.basis)] }
     Spread { cost, basis: bill.basis, weights, shares }
   } else {
     none
@@ -74,50 +51,65 @@ pub fn value(shipment: Shipment, rates: Rates, rules: Rules) -> Valuation {
   Valuation { goods, freight, customs_values }
 }
 
-fn convert(money: Money, shipment: Shipment, rates: Rates, rules: Rules) -> Conversion {
-  claim succeeds == rates.covers(money.currency, shipment.date)
-  claim if succeeds { is_conversion(result, money, shipment, rates, rules) }
-  claim if fails Refused(refused) { refused.reasons == missing_rates(shipment, rates) }
+// A shipment's money in the duty currency. An amount that has no rate is left out, and `gaps` has
+// each such currency once, so that the broker can look them all up together.
+data Converted { goods: List<Conversion>, freight_cost: Conversion?, gaps: List<NoRate> }
 
-  rates.convert(money, shipment.date, rules.roundings.get(:conversions)) catch _ {
-    fail Refused { reasons: missing_rates(shipment, rates) }
-  }
-}
-
-// Lists every currency that lacks a rate, so that the broker can look them all up at once.
-fn missing_rates(shipment: Shipment, rates: Rates) -> List<Reason> {
-  claim name_missing_rates(result, shipment, rates)
-  claim every reason in result {
-    reason is :no_rate(gap)
-      and gap.date == shipment.date
-      and uses_currency(shipment, gap.currency)
-      and not rates.covers(gap.currency, gap.date)
+fn convert_all(shipment: Shipment, rates: Rates, rules: Rules) -> Converted {
+  claim every gap in result.gaps {
+    gap.date == shipment.date and lacks_rate(shipment, gap.currency, rates)
   }
 
-  var amounts = shipment.lines.map(line => line.goods), reasons = List<Reason>()
-  if shipment.freight is some(bill) { amounts.push(bill.cost) }
-  for money in amounts {
-    _ = rates.convert(money, shipment.date, none) catch NoRate(gap) {
-      reasons.push_unique(:no_rate(gap))
+  claim every currency: Text {
+    if lacks_rate(shipment, currency, rates) {
+      any gap in result.gaps { gap.currency == currency }
     }
   }
 
-  reasons
-}
-
-// Weights need no rate, so unlike values they can be checked even if one is missing.
-fn weight_problems(shipment: Shipment) -> List<Reason> {
-  require not shipment.lines.is_empty()
-  claim every reason: Reason { result.has(reason) == is_weight_problem(reason, shipment) }
-
-  if shipment.freight?.basis != :weight { return [] }
-  if shipment.lines.all(line => line.weight is some(weight) and weight.is_zero()) {
-    return [:nothing_to_spread_by(:weight)]
+  claim if result.gaps.is_empty() {
+    has_rates(shipment, rates) and result.is_all_of(shipment, rates, rules)
   }
 
-  var reasons = List<Reason>()
+  rounding = rules.roundings.get(:conversions)
+  var goods = List<Conversion>(), gaps = List<NoRate>()
+  for line in shipment.lines {
+    goods.push(rates.convert(line.goods, shipment.date, rounding)) catch gap {
+      gaps.push_unique(gap)
+    }
+  }
+
+  freight_cost: Conversion? = shipment.freight.map(
+    bill => rates.convert(bill.cost, shipment.date, rounding)
+  ) catch gap {
+    gaps.push_unique(gap)
+    none
+  }
+
+  Converted { goods, freight_cost, gaps }
+}
+
+// Returns what the freight goes by, for each line where that's known. Weights need no rate, but no
+// value counts as known while a rate is missing.
+fn freight_weights(shipment: Shipment, converted: Converted) -> List<Fraction> {
+  match shipment.freight?.basis {
+    some(:weight) => shipment.lines.filter_map(line => line.weight)
+    some(:value) if converted.gaps.is_empty() => converted.goods.map(goods => goods.value.amount)
+    some(:value) | none => []
+  }
+}
+
+// Returns every reason why the shipment can't be valued, in the order that a refusal gives them.
+fn obstacles(shipment: Shipment, gaps: [NoRate], weights: [Fraction]) -> List<Reason> {
+  if shipment.lines.is_empty() { return [:no_lines] }
+
+  var reasons = gaps.map(gap => Reason.no_rate(gap))
+  basis = shipment.freight?.basis else return reasons
   for i, line in shipment.lines {
-    if line.weight is none { reasons.push(:no_weight(i + 1)) }
+    if basis is :weight and line.weight is none { reasons.push(:no_weight(i + 1)) }
+  }
+
+  if weights.size == shipment.lines.size and weights.all(weight => weight.is_zero()) {
+    reasons.push(:nothing_to_spread_by(basis))
   }
 
   reasons

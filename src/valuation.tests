@@ -53,7 +53,7 @@ test "freight is never dropped for want of something to spread it by" {
   expect values_of("5,USD,weight", []) == "it has no invoice lines"
   expect values_of("5,USD,weight", ["1,1,USD", ",1,USD"])
     == "line 2 has no weight, and the freight is spread by weight"
-  expect values_of("5,USD,weight", ["0,1,USD"])
+  expect values_of("5,USD,weight", ["0,1,USD", "0,1,USD"][..each(1, 2)])
     == "the freight can't be spread by weight, since every line's weight is 0"
   expect values_of("5,USD,value", ["1,0,USD"])
     == "the freight can't be spread by value, since every line's value is 0"

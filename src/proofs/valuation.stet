@@ -71,6 +71,23 @@ spec fn uses_currency(shipment: Shipment, currency: Str) -> Bool {
     or (shipment.freight is some(bill) and bill.cost.currency == currency)
 }
 
+spec fn lacks_rate(shipment: Shipment, currency: Str, rates: Rates) -> Bool {
+  uses_currency(shipment, currency) and not rates.covers(currency, shipment.date)
+}
+
+// Whether this is all of the shipment's money, with none left out.
+spec fn Converted.is_all_of(self, shipment: Shipment, rates: Rates, rules: Rules) -> Bool {
+  @goods.size == shipment.lines.size
+    and (every i, line in shipment.lines {
+      is_conversion(@goods[i], line.goods, shipment, rates, rules)
+    })
+    and if shipment.freight is some(bill) {
+      @freight_cost is some(cost) and is_conversion(cost, bill.cost, shipment, rates, rules)
+    } else {
+      true
+    }
+}
+
 // Whether the reason is true of the shipment, and so it really can't be valued.
 pub spec fn is_obstacle(reason: Reason, shipment: Shipment, rates: Rates, rules: Rules) -> Bool {
   lines = shipment.lines

@@ -119,7 +119,7 @@ pub fn Rates.convert(self, money: Money, date: Date, rounding: Rounding?) -> Con
     return Conversion { original: money, rate: none, value: Figure(money.amount, none) }
   }
 
-  rates = @by_currency.get(money.currency)
+  rates: read Timeline<Rate>? = @by_currency.get(money.currency)
   dated = rates?.on(date) else {
     (last_covered, next_covered) = rates?.days_around(date) else (none, none)
     fail NoRate { currency: money.currency, date, last_covered, next_covered }

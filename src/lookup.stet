@@ -43,6 +43,11 @@ pub fn Tables.look_up(self, shipment: Shipment) -> Lookup {
 
   var terms = List<Terms>(), problems = List<Reason>()
   for i, line in shipment.lines {
+    invariant every reason: Reason {
+      problems.has(reason)
+        == (is_tariff_problem(reason, shipment, self) and line_number(reason) <= i)
+    }
+
     number = i + 1
     listed = @listings.get(line.code) else {
       problems.push(:no_tariff(number, line.code))

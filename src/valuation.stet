@@ -33,6 +33,19 @@ pub fn value(shipment: Shipment, rates: Rates, rules: Rules) -> Valuation {
   converted = convert_all(shipment, rates, rules)
   weights = freight_weights(shipment, converted)
   reasons = obstacles(shipment, converted.gaps, weights)
+
+  // The prover only considers the reasons that something mentions.
+  prove reasons.has(:no_lines) == shipment.lines.is_empty()
+  prove every gap in converted.gaps { shipment.lines.is_empty() or reasons.has(:no_rate(gap)) }
+  prove every i, line in shipment.lines {
+    if shipment.freight?.basis == :weight and line.weight is none { reasons.has(:no_weight(i + 1)) }
+  }
+
+  prove if shipment.freight is some(bill) {
+    reasons.has(:nothing_to_spread_by(bill.basis))
+      == is_found(:nothing_to_spread_by(bill.basis), shipment, converted.gaps, weights)
+  }
+
   if not reasons.is_empty() { fail Refused { reasons } }
 
   Converted { goods, freight_cost, .. } = take converted
@@ -91,6 +104,16 @@ fn convert_all(shipment: Shipment, rates: Rates, rules: Rules) -> Converted {
 // Returns what the freight goes by, for each line where that's known. Weights need no rate, but no
 // value counts as known while a rate is missing.
 fn freight_weights(shipment: Shipment, converted: Converted) -> List<Fraction> {
+  claim if shipment.freight?.basis == :weight { are_known_weights(result, shipment.lines) }
+  claim if shipment.freight?.basis == :value {
+    if converted.gaps.is_empty() {
+      result == converted.goods.map(goods => goods.value.amount)
+    } else {
+      result.is_empty()
+    }
+  }
+
+  proof known_weights(shipment.lines)
   match shipment.freight?.basis {
     some(:weight) => shipment.lines.filter_map(line => line.weight)
     some(:value) if converted.gaps.is_empty() => converted.goods.map(goods => goods.value.amount)
@@ -100,11 +123,23 @@ fn freight_weights(shipment: Shipment, converted: Converted) -> List<Fraction> {
 
 // Returns every reason why the shipment can't be valued, in the order that a refusal gives them.
 fn obstacles(shipment: Shipment, gaps: [NoRate], weights: [Fraction]) -> List<Reason> {
+  claim every reason: Reason {
+    result.has(reason) == is_found(reason, shipment, gaps, weights)
+  }
+
   if shipment.lines.is_empty() { return [:no_lines] }
 
   var reasons = gaps.map(gap => Reason.no_rate(gap))
   basis = shipment.freight?.basis else return reasons
   for i, line in shipment.lines {
+    invariant every reason: Reason {
+      reasons.has(reason) == match reason {
+        :no_rate(gap) => gaps.has(gap)
+        :no_weight(number) => number <= i and is_weight_problem(reason, shipment)
+        else => false
+      }
+    }
+
     if basis is :weight and line.weight is none { reasons.push(:no_weight(i + 1)) }
   }
 

@@ -48,6 +48,15 @@ pub spec fn is_tariff_problem(reason: Reason, shipment: Shipment, tables: Tables
   }
 }
 
+// The line that a tariff problem is about, or 0 for any other reason.
+spec fn line_number(reason: Reason) -> Int {
+  match reason {
+    :no_tariff(number, _) | :no_origin(number, _) | :no_row(number, _, _, _) => number
+    :no_period(number, _, _) | :wrong_unit(number, _, _) => number
+    else => 0
+  }
+}
+
 pub spec fn are_terms_of(terms: [Terms], shipment: Shipment, tables: Tables) -> Bool {
   terms.size == shipment.lines.size
     and every i, line in shipment.lines { terms[i].are_of(line, shipment.date, tables) }

@@ -133,3 +133,31 @@ pub spec fn name_missing_rates(reasons: [Reason], shipment: Shipment, rates: Rat
     }
   }
 }
+
+// Whether the reason follows from these gaps in the rates and these known weights.
+spec fn is_found(reason: Reason, shipment: Shipment, gaps: [NoRate], weights: [Fraction]) -> Bool {
+  if shipment.lines.is_empty() { return reason is :no_lines }
+  match reason {
+    :no_rate(gap) => gaps.has(gap)
+    :no_weight(_) => is_weight_problem(reason, shipment)
+    :nothing_to_spread_by(basis) => shipment.freight?.basis == basis
+      and weights.size == shipment.lines.size
+      and every weight in weights { weight.top() == 0 }
+    else => false
+  }
+}
+
+// Whether these are the weights of all the lines, or else are too few since a line has none.
+spec fn are_known_weights(weights: [Fraction], lines: [Line]) -> Bool {
+  if weights.size == lines.size {
+    every i, line in lines { line.weight == weights[i] }
+  } else {
+    weights.size < lines.size and any line in lines { line.weight is none }
+  }
+}
+
+proof fn known_weights(lines: [Line]) {
+  claim are_known_weights(lines.filter_map(line => line.weight), lines)
+
+  if not lines.is_empty() { known_weights(lines[..lines.size - 1]) }
+}

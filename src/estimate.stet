@@ -78,8 +78,9 @@ pub fn Estimate.new(
     invariant outcomes.map(pair => pair.0) == in_order[..done]
     invariant every (earlier, outcome) in outcomes { outcome.is_of(earlier, tables) }
 
-    invariant take_turns(all_lines(outcomes), old balances)
+    // The shipments so far explain every change to the balances.
     invariant account_for(all_lines(outcomes), old balances, balances)
+    invariant take_turns(all_lines(outcomes), old balances)
     invariant every (_, outcome) in outcomes {
       every period: Period {
         over(outcome.lines(), period) == 0 or left(balances, period) == 0

@@ -33,19 +33,7 @@ pub fn value(shipment: Shipment, rates: Rates, rules: Rules) -> Valuation {
   converted = convert_all(shipment, rates, rules)
   weights = freight_weights(shipment, converted)
   reasons = obstacles(shipment, converted.gaps, weights)
-
-  // The prover only considers the reasons that something mentions.
-  prove reasons.has(:no_lines) == shipment.lines.is_empty()
-  prove every gap in converted.gaps { shipment.lines.is_empty() or reasons.has(:no_rate(gap)) }
-  prove every i, line in shipment.lines {
-    if shipment.freight?.basis == :weight and line.weight is none { reasons.has(:no_weight(i + 1)) }
-  }
-
-  prove if shipment.freight is some(bill) {
-    reasons.has(:nothing_to_spread_by(bill.basis))
-      == is_found(:nothing_to_spread_by(bill.basis), shipment, converted.gaps, weights)
-  }
-
+  proof each_obstacle(reasons, shipment, converted.gaps, weights)
   if not reasons.is_empty() { fail Refused { reasons } }
 
   Converted { goods, freight_cost, .. } = take converted
@@ -113,7 +101,6 @@ fn freight_weights(shipment: Shipment, converted: Converted) -> List<Fraction> {
     }
   }
 
-  proof known_weights(shipment.lines)
   match shipment.freight?.basis {
     some(:weight) => shipment.lines.filter_map(line => line.weight)
     some(:value) if converted.gaps.is_empty() => converted.goods.map(goods => goods.value.amount)

@@ -156,8 +156,20 @@ spec fn are_known_weights(weights: [Fraction], lines: [Line]) -> Bool {
   }
 }
 
-proof fn known_weights(lines: [Line]) {
-  claim are_known_weights(lines.filter_map(line => line.weight), lines)
+// The prover only considers the reasons that something mentions, so this names each kind.
+proof fn each_obstacle(reasons: [Reason], shipment: Shipment, gaps: [NoRate], weights: [Fraction]) {
+  require every reason: Reason {
+    reasons.has(reason) == is_found(reason, shipment, gaps, weights)
+  }
 
-  if not lines.is_empty() { known_weights(lines[..lines.size - 1]) }
+  claim reasons.has(:no_lines) == shipment.lines.is_empty()
+  claim every gap in gaps { shipment.lines.is_empty() or reasons.has(:no_rate(gap)) }
+  claim every i, line in shipment.lines {
+    if shipment.freight?.basis == :weight and line.weight is none { reasons.has(:no_weight(i + 1)) }
+  }
+
+  claim if shipment.freight is some(bill) {
+    reasons.has(:nothing_to_spread_by(bill.basis))
+      == is_found(:nothing_to_spread_by(bill.basis), shipment, gaps, weights)
+  }
 }

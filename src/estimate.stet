@@ -121,16 +121,24 @@ fn decide(shipment: Shipment, tables: Tables, edit balances: Map<Period, Balance
   claim result.is_of(shipment, tables)
 
   Lookup { terms, problems } = tables.look_up(shipment)
-  reasons = {
-    valued = valuation.value(shipment, tables.rates, tables.rules)
-    if problems.is_empty() {
-      return :assessed(assessment.assess(shipment, valued, terms, tables, edit balances))
-    }
-
-    problems
-  } catch refused {
-    refused.reasons + problems
+  valued = valuation.value(shipment, tables.rates, tables.rules) catch refused {
+    return refuse(refused.reasons + problems, terms, shipment.date, tables, balances)
   }
 
-  :refused(reasons, warning_for(reasons, terms, shipment.date, tables.quotas, balances))
+  if not problems.is_empty() {
+    return refuse(problems, terms, shipment.date, tables, balances)
+  }
+
+  :assessed(assessment.assess(shipment, valued, terms, tables, edit balances))
+}
+
+fn refuse(
+  take reasons: List<Reason>,
+  terms: [Terms],
+  date: Date,
+  tables: Tables,
+  balances: Map<Period, Balance>,
+) -> Outcome {
+  warning = warning_for(reasons, terms, date, tables.quotas, balances)
+  :refused(reasons, warning)
 }

@@ -26,7 +26,7 @@ None.
 - The argument after `--shipment` is the name, even if it starts with a dash. Its spaces count, and an empty one names no shipment.
 
 ### Working out the duty
-- Freight is dutiable. Where it shouldn't be, give it as 0.
+- Where freight isn't dutiable, it has to be given as 0.
 - Freight by value goes by the goods' values in the duty currency, after any rounding of conversions.
 - Units are never converted, and a charge per unit goes by the line's quantity, never its weight.
 - Within a shipment, a quota goes to the line that's listed first. It's never shared pro rata.

@@ -1,14 +1,50 @@
 # duty
 
-Estimates the import duty on shipments before you file them. It spreads freight over the invoice
-lines, converts currencies at the import date's rate, chooses each line's tariff by its origin and
-that date, splits a line where its quota runs out, and prints the arithmetic.
+`duty` is a command for customs brokers, which estimates the import duty on shipments before you
+file them. You give it a folder of invoices, tariffs, exchange rates, quota balances and rounding
+rules, and it prints each invoice line's duty with the arithmetic.
+
+It converts money at the rate for the import date, and spreads each shipment's freight over its
+lines by weight or by value. A line's *customs value* is its goods plus its share of the freight.
+Its *tariff* charges a percentage of that value, an amount for each unit, or both, which is called
+compound. A *quota* is a limited quantity that's allowed in at a lower tariff. Earlier imports get
+it first, and the line that exhausts it is split between the two tariffs.
+
+## A first estimate
+The folder [example/](example) has four shipments. One is LEHAVRE-7, which brings cheese and wine.
+This is its row in shipments.csv:
+
+    shipment,date,freight,freight_currency,freight_by
+    LEHAVRE-7,2027-01-20,500,EUR,weight
+
+These are its lines in invoices.csv:
+
+    shipment,item,code,quantity,unit,weight,value,currency
+    LEHAVRE-7,Comté,0406.90,600,kg,640,7150,EUR
+    LEHAVRE-7,Red wine,2204.21,900,l,1560,4320,EUR
+
+In tariffs.csv, cheese pays 10% plus 1.509 a kilogram, or just 4% inside the quota CHEESE:
+
+    code,percent,per_unit,unit,quota
+    0406.90,10,1.509,kg,
+    0406.90,4,,,CHEESE
+
+quotas.csv gives that quota 1,000 kg, of which an earlier shipment takes 650:
+
+    quota,balance,unit
+    CHEESE,1000,kg
+
+rules.txt says that the duty is in US dollars, and rates.csv has the euro's rate for that day:
+
+    first_day,last_day,base,quote,rate
+    2027-01-16,2027-01-31,EUR,USD,1.0925
+
+To build the program and estimate the folder, run these from the top of this project:
 
     stet build -o tmp/duty
     tmp/duty example
 
-Here is one line from [that report](test/example.out). The example's last shipment has no exchange
-rate, to show a refusal.
+Here is what [the report](test/example.out) says of the cheese. An arrow marks each rounding.
 
     Line 1: Comté, code 0406.90, 600 kg
       Goods          7150.00 EUR × 1.0925 = 7811.375 → 7811.38 (half-up to 0.01)
@@ -22,41 +58,19 @@ rate, to show a refusal.
       Charge over    250 kg × 1.509 = 377.25
       Line duty      185.9736 + 332.095 + 377.25 = 895.3186 → 895.32 (half-up to 0.01)
 
-| Exit code | Meaning |
-|-|-|
-| 0 | Every shipment was estimated. |
-| 1 | A shipment was refused, and the report says why. The others were estimated. |
-| 2 | The command line is wrong, or a file is missing or has a mistake, which is named with its line. There's no report. |
-| 3 | The report could not be written in full. |
+The report ends with the totals, and with what's left of each quota:
 
-A shipment is refused if it needs an exchange rate, a tariff, a quota's period, an origin or a
-weight that isn't there, if a line is counted in another unit than its code's tariffs or quotas, or
-if there's nothing to spread its freight by. The refusal gives the rates first, then the weights, and
-then the lines' other reasons. Freight by value is only checked once no rate is missing.
+    Shipment   Imported           Duty in USD
+    GENOA-3    2027-01-08              238.08
+    LEHAVRE-7  2027-01-20              952.02
+    KOBE-12    2027-01-22              778.60
+    LEHAVRE-8  2027-02-03             refused
+    Total      without 1 refused      1968.70
 
-## One shipment, for its client
+    Quota   Unit  Opening  Drawn  Left
+    CHEESE  kg       1000   1000     0
 
-    tmp/duty example --shipment LEHAVRE-7 > estimate.txt
-
-This prints the report's opening lines and that one shipment, with no other shipment, no total and
-no tables. The option may come before or after the folder, and the name has to match exactly,
-including case. The exit code is 0 if that shipment was estimated, and 1 if it was refused. It's 2
-if any row of the files has a mistake, if no shipment has that name, or if the option has no name or
-is given twice.
-
-The whole folder is still estimated, so the figures are those of the full report. Before you send it:
-- A `Quota` step says how much earlier imports have left, though not whose they were.
-- Other shipments' refusals aren't shown.
-- Send only the report. A mistake on standard error may be about another client's shipment.
-
-A refused shipment puts a quota's period in doubt if its warning names that period, or if not all of
-its goods are known and the period covers its date. If the shipment that you print draws more than 0
-from a period that an earlier one put in doubt, this line follows its `Shipment duty`:
-
-    An earlier import isn't estimated yet. If it takes quota first, this shipment may pay more.
-
-Earlier includes listed first on the same day, and it warns even if there's enough for both. The
-full report doesn't have this line, since it warns under the refusal.
+LEHAVRE-8 is refused because no exchange rate covers its date, so this run exits with 1.
 
 ## The folder
 Start from a copy of [example/](example). No file is ever changed, so put all the shipments that
@@ -72,7 +86,7 @@ and `last_day` needs both. Write dates as 2027-01-31, and numbers as 1234.56.
 | shipments.csv | `shipment`, `date`, `freight`, `freight_currency`, `freight_by` | `date` is the import date. `freight_by` is `weight` or `value`. If `freight` is 0, the last two may be blank. |
 | invoices.csv | `shipment`, `item`, `code`, `quantity`, `unit`, `weight`, `value`, `currency`, and optionally `origin` | `value` and `weight` are for the whole line. `weight` is in any one unit, and may be blank unless freight goes by it. |
 | tariffs.csv | `code`, `percent`, `per_unit`, `unit`, `quota`, and optionally `origin`, `first_day`, `last_day` | Give `percent`, `per_unit` or, for a compound tariff, both. `per_unit` is in the duty currency, and needs a `unit`. An ordinary row leaves `quota` blank, and every code needs one. A quota row names a quota, and has the tariff inside it. Codes and origins may share a quota. |
-| rates.csv | `first_day`, `last_day`, `base`, `quote`, `rate` | 1 `base` is worth `rate` of `quote`, on both days and between them. Either one has to be the duty currency. A currency's rates may leave gaps, but may not overlap. |
+| rates.csv | `first_day`, `last_day`, `base`, `quote`, `rate` | 1 `base` is worth `rate` of `quote`, on both days and between them. Neither day may be blank, and either `base` or `quote` has to be the duty currency. A currency's rates may leave gaps, but may not overlap. |
 | quotas.csv | `quota`, `balance`, `unit`, and optionally `first_day`, `last_day` | Each row is a period of its quota. `balance` is what's left of that period before the earliest shipment. |
 
 **A spare column is ignored, but tariffs.csv and quotas.csv may each have one only if that file has
@@ -90,6 +104,9 @@ U+2069, and U+FEFF. A cell with nothing else is blank. Inside a code or an origi
 the plain space is a mistake. Inside other cells they're kept.
 
 ## Origins, days and periods
+A tariff row may be only for goods of one origin, or only for some days. A quota may have several
+*periods*, such as one for each year, and each has its own balance.
+
 A tariff row or a quota's period covers its first and last days and those between, and a blank day
 means no limit. Origins match exactly, and a tariff row with a blank origin is general. Of a code's
 rows, only those that cover the import date count:
@@ -135,6 +152,51 @@ Freight shares and split values have no mode, since they have to add back. Each 
 what's left goes a step at a time to those that lost the most, or to the first of a tie. If the
 amount being shared isn't a whole number of steps, one share also carries the odd piece.
 
+## Refusals and mistakes
+A shipment that can't be estimated is *refused*, and the others are still estimated. A *mistake* in
+a file stops the whole run.
+
+A shipment is refused if it has no invoice lines, or if it needs an exchange rate, a tariff, a
+quota's period, an origin or a weight that isn't there. It's also refused if a line is counted in
+another unit than its code's tariffs or quotas, or if there's nothing to spread its freight by. The
+refusal gives the rates first, then the weights, and then the lines' other reasons.
+Freight by value is only checked once no rate is missing.
+
+A refused shipment draws on no quota, so later ones may pay more once you've mended it. The report
+warns of that under the refusal, and names the periods that it would have drawn on.
+
+| Exit code | Meaning |
+|-|-|
+| 0 | Every shipment was estimated. |
+| 1 | A shipment was refused, and the report says why. The others were estimated. |
+| 2 | The command line is wrong, or a file is missing or has a mistake, which is named with its line. There's no report. |
+| 3 | The report could not be written in full. |
+
+## One shipment, for its client
+To send a client their own estimate, name the shipment:
+
+    tmp/duty example --shipment LEHAVRE-7 > estimate.txt
+
+This prints the report's opening lines and that one shipment, with no other shipment, no total and
+no tables. The option may come before or after the folder, and the name has to match exactly,
+including case. The exit code is 0 if that shipment was estimated, and 1 if it was refused. It's 2
+if any row of the files has a mistake, if no shipment has that name, or if the option has no name or
+is given twice.
+
+The whole folder is still estimated, so the figures are those of the full report. Before you send it:
+- A `Quota` step says how much earlier imports have left, though not whose they were.
+- Other shipments' refusals aren't shown.
+- Send only the report. A mistake on standard error may be about another client's shipment.
+
+A refused shipment puts a quota's period in doubt if its warning names that period, or if not all of
+its goods are known and the period covers its date. If the shipment that you print draws more than 0
+from a period that an earlier one put in doubt, this line follows its `Shipment duty`:
+
+    An earlier import isn't estimated yet. If it takes quota first, this shipment may pay more.
+
+On the same day, the shipment that's listed first counts as the earlier one. The line is printed
+even if there's enough for both. The full report doesn't have it, since it warns under the refusal.
+
 ## Limits
 - An origin or a tariff row's code that's written another way (`cn`, `N/A`, `CN, HK`, `406.9`) can
   leave goods on the general tariff.
@@ -143,13 +205,19 @@ amount being shared isn't a whole number of steps, one share also carries the od
 - The one mistake that's reported needn't be the first.
 - Very large folders can be slow without a rule for line duty, even with other rounding rules.
 
+## Speed
+100,000 invoice lines take about 2 seconds with the example's rules. With no rounding at all they
+can take 25 to 60 seconds and 500 MB or more, and five times as many can take 4 minutes, since the
+exact totals grow very long. Against 100,000 tariff rows for one code, and as many quota periods,
+100,000 lines take 2 to 4 seconds.
+
 ## What's proved, and what's only tested
 The proofs cover the calculation, and which shipment `--shipment` prints. They don't cover reading
 the files, or the words and numbers as they're printed. So a file that's misread can still give a
 wrong duty, as the slips under "Limits" do. The claims are on `Estimate.new`, in src/estimate.stet,
 and in src/doubt.stet and src/main.stet.
 
-**Proved,** for every calculation that finishes:
+**These are proved** for every calculation that finishes:
 - Every shipment is taken once, in order of date, and within a day in the order that it was given.
 - Foreign money is converted at the one rate that covers the import date, the right way round.
 - A shipment's freight shares add up exactly to its freight in the duty currency. They go by the
@@ -189,25 +257,23 @@ and in src/doubt.stet and src/main.stet.
 **Checked on every run:** adding fractions relies on a library's greatest common divisor, which
 isn't proved. Its answer is checked, and the program would stop rather than use a wrong one.
 
-**Only tested:**
-- Reading the files: that each number, date and rule is read as it's written, that each invoice line
-  goes to its own shipment, and that no row is lost, whatever their order. So are the rules on line
-  breaks, unseen characters and spare columns.
-- Which shares get the steps that are left over.
-- The advice: the dates on either side of a missing rate, the quotas that a refusal warns of, and
-  the note that a line would pay less without its quota.
-- The order of a refusal's reasons.
-- Reading the command line.
-- With `--shipment`: that the shipment you name is found, that the others still take their turns at
-  the quotas, and that their refusals stay off standard error.
-- The printed report, its grand total and the exit code, and that the program doesn't crash.
+**These are only tested:**
+- Each number, date and rule is read as it's written, each invoice line goes to its own shipment,
+  and no row is lost, whatever their order. The rules on line breaks, unseen characters and spare
+  columns are followed.
+- The steps that are left over go to the shares that lost the most.
+- The advice is right. That covers the dates on either side of a missing rate, the quotas that a
+  refusal warns of, and the note that a line would pay less without its quota.
+- A refusal gives its reasons in order.
+- The command line is read as this page says.
+- With `--shipment`, the shipment that you name is found, the others still take their turns at the
+  quotas, and their refusals stay off standard error.
+- The printed report, its grand total and the exit code are right, and the program doesn't crash.
 
 On 2,000 generated folders, half of them with origins and days, the whole report, the standard error
 and the exit code are compared with those of a separate model, test/model.py. Half of them are also
 run with `--shipment`, as is every shipment that draws on a quota after a refusal. Those folders have
 no mistakes in their files, which are tested by examples, and stray quotes by generated sheets.
 
-100,000 invoice lines take about 2 seconds with the example's rules. With no rounding at all they
-can take 25 to 60 seconds and 500 MB or more, and five times as many can take 4 minutes, since the
-exact totals grow very long. Against 100,000 tariff rows for one code, and as many quota periods,
-100,000 lines take 2 to 4 seconds.
+To check the proofs and run every test, use `stet prove --thorough` and then
+`stet test --thorough --scripts`.

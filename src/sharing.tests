@@ -1,6 +1,8 @@
 import ./helpers { number }
 
 fn shares_of(total: Str, weights: Str, step: Str? = none) -> Text {
+  require weights.words().any(word => not number(word).is_zero())
+
   size = step.map(text => Step.of(number(text)) else panic("that's a step"))
   shares = share_out(number(total), weights.words().map(word => number(word)), size)
   shares.map(share => "{share.amount}").join(" ")

@@ -76,10 +76,14 @@ pub fn Estimate.new(
   spec in_order = shipments
   for done, shipment in take shipments {
     invariant outcomes.map(pair => pair.0) == in_order[..done]
+
+    // Each was estimated from all that it needs, or refused for true reasons.
     invariant every (earlier, outcome) in outcomes { outcome.is_of(earlier, tables) }
 
     // The shipments so far explain every change to the balances.
     invariant account_for(all_lines(outcomes), old balances, balances)
+
+    // Each of their lines was offered just what the earlier ones had left.
     invariant take_turns(all_lines(outcomes), old balances)
     invariant every (_, outcome) in outcomes {
       every period: Period {
